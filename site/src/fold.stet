@@ -1,0 +1,59 @@
+// Folding the nights into rows. Time is one long ribbon, cut every `fold` slivers. A tile belongs
+// to the row in which it starts, so a fold of 29.5 nights lays them like bricks, 30 and then 29.
+import ./calendar { Night, night_count, slivers }
+import ./moon { LunarMonth }
+
+pub const narrowest = 24 * slivers
+pub const widest = 42 * slivers
+
+// How far a button or a key moves the wall's edge.
+pub const step = slivers / 2
+
+// The wall snaps to the lunar month from this far away.
+const snap_reach = 300
+
+pub type Fold = Int where narrowest <= it <= widest
+
+pub fn row_of(night: Night, fold: Fold) -> Int { night * slivers / fold }
+
+// The slivers from the start of its row to the left side of a night's tile.
+pub fn offset_of(night: Night, fold: Fold) -> Int { night * slivers % fold }
+
+// Whether a vertical line, `x` slivers from the left of the wall, passes through a night's tile.
+pub fn crosses(x: Int, night: Night, fold: Fold) -> Bool {
+  offset_of(night, fold) <= x < offset_of(night, fold) + slivers
+}
+
+// The night whose tile covers a point of the wall, if there is one.
+pub fn night_at(row: i32, x: i32, fold: Fold) -> Night? {
+  claim every night: Night {
+    (result == some(night)) == (row_of(night, fold) == row and crosses(x, night, fold))
+  }
+
+  night = try Night.of((Int(row) * fold + x).floor_div(slivers))
+  if row_of(night, fold) == row { night } else { none }
+}
+
+// Where the wall's edge comes to rest when it's pulled to `wanted`.
+pub fn settle(wanted: Int, month: LunarMonth) -> Fold {
+  if month - snap_reach <= wanted <= month + snap_reach { return month }
+  wanted.clamp(narrowest, widest)
+}
+
+// However the wall is folded, it reads in the order of time, and no tile overlaps another.
+pub proof fn keeps_the_order(earlier: Night, later: Night, fold: Fold) {
+  require earlier < later
+  claim row_of(earlier, fold) <= row_of(later, fold)
+  claim if row_of(earlier, fold) == row_of(later, fold) {
+    offset_of(earlier, fold) + slivers <= offset_of(later, fold)
+  }
+}
+
+// From wherever the edge has come to rest, someone who folds a step at a time can't jump over the
+// lunar month, or get stuck on it.
+pub proof fn steps_meet_the_month(fold: Fold, month: LunarMonth) {
+  require settle(fold, month) == fold
+  claim if fold < month { fold < settle(fold + step, month) <= month }
+  claim if fold > month { fold > settle(fold - step, month) >= month }
+  claim settle(month - step, month) < month < settle(month + step, month)
+}
