@@ -57,3 +57,9 @@ pub proof fn steps_meet_the_month(fold: Fold, month: LunarMonth) {
   claim if fold > month { fold > settle(fold - step, month) >= month }
   claim settle(month - step, month) < month < settle(month + step, month)
 }
+
+pub proof fn a_line_meets_a_row_once(x: Int, a: Night, b: Night, fold: Fold) {
+  claim if a != b and crosses(x, a, fold) and crosses(x, b, fold) {
+    ((a - b).abs() + 1) * slivers > fold
+  }
+}

@@ -31,3 +31,7 @@ table shape_at(percent: Int) -> Str {
   80..=95 => "waning crescent"
   else    => "new moon"
 }
+
+pub proof fn ages_repeat_monthly(moon: Moon, a: Night, b: Night) {
+  claim if a != b and moon.age(a) == moon.age(b) { ((a - b).abs() + 1) * slivers > moon.month }
+}

@@ -19,8 +19,9 @@ pub fn Rule.rising(self, year: Year) -> Night {
   claim result >= @season_start(year) and @is_right_moon(result)
   claim every night in @season_start(year)..result { not @is_right_moon(night) }
 
-  // No year goes without its rising.
+  // No year goes without its rising, and the worms wait less than a month for their moon.
   claim year_of(result) == year
+  claim (result - @season_start(year)) * slivers < @moon.month
 
   start = @season_start(year)
   if @is_right_moon(start) { return start }

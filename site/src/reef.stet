@@ -1,0 +1,87 @@
+// A reef is a rule whose past gives enough evidence to find its next rising.
+import ./calendar { Day, NextYearNight, Night, day_of, past_years }
+import ./fold { Fold, crosses, offset_of }
+import ./moon { LunarMonth }
+import ./rule { Rule }
+
+// The column keeps this far from the wall's edges, which would otherwise split it in two.
+const margin = 2 * calendar.slivers
+
+pub type Reef { pub readonly rule: Rule }
+  claim is_fair(@rule)
+
+// The least and the greatest of some measurements.
+pub data Span { least: Int, most: Int }
+
+pub fn Span.has(self, value: Int) -> Bool { @least <= value <= @most }
+
+fn past_span(rule: Rule, measure: fn(Night) -> Int) -> Span {
+  (a, b) = (measure(rule.rising(0)), measure(rule.rising(1)))
+  (c, d) = (measure(rule.rising(2)), measure(rule.rising(3)))
+  Span { least: min(min(a, b), min(c, d)), most: max(max(a, b), max(c, d)) }
+}
+
+// The next rising must hold no surprise, either in its date or in its place along the row. Its date
+// can't even equal the earliest or the latest so far, since the moon's months differ by a night,
+// and a second tile of the column could then fit too.
+fn is_fair(rule: Rule) -> Bool {
+  month = rule.moon.month
+  next = rule.rising(past_years)
+  season = past_span(rule, night => day_of(night))
+  margin <= offset_of(next, month) <= month - margin
+    and season.least < day_of(next) < season.most
+    and past_span(rule, night => offset_of(night, month)).has(offset_of(next, month))
+}
+
+// Returns none if the rule's past would leave a player guessing.
+pub fn Reef.of(rule: Rule) -> Reef? {
+  if is_fair(rule) { Reef { rule } } else { none }
+}
+
+pub fn Reef.month(self) -> LunarMonth { @rule.moon.month }
+
+pub fn Reef.past_risings(self) -> List<Night> {
+  List.filled_by(past_years, year => @rule.rising(year))
+}
+
+pub fn Reef.next_rising(self) -> NextYearNight { @rule.rising(past_years) }
+
+// The earliest and the latest days of the year on which the palolo have risen so far.
+pub fn Reef.season(self) -> Span { past_span(@rule, night => day_of(night)) }
+
+// How many slivers lie between the leftmost and the rightmost of the past risings.
+pub fn Reef.scatter(self, fold: Fold) -> Int {
+  offsets = past_span(@rule, night => offset_of(night, fold))
+  offsets.most - offsets.least
+}
+
+// Where a vertical line passes through all the past risings, on a wall folded at the lunar month.
+pub fn Reef.plumb_line(self) -> Int {
+  claim every year in 0..past_years { crosses(result, @rule.rising(year), @month()) }
+
+  offsets = past_span(@rule, night => offset_of(night, @month()))
+  (offsets.least + offsets.most + calendar.slivers) / 2
+}
+
+// A player can always find the answer by eye. Of next year's tiles, exactly one is both under the
+// plumb line and within the dates of the past risings, and the palolo rise on that one.
+pub proof fn the_past_points_to_one_night(reef: Reef, night: NextYearNight) {
+  claim (crosses(reef.plumb_line(), night, reef.month()) and reef.season().has(day_of(night)))
+    == reef.rule.rises_on(night)
+
+  prove crosses(reef.plumb_line(), reef.next_rising(), reef.month())
+  prove (reef.season().most - reef.season().least) * calendar.slivers < reef.month()
+  proof fold.a_line_meets_a_row_once(reef.plumb_line(), night, reef.next_rising(), reef.month())
+}
+
+// Nor can a player be misled. Any rule that explains the past under this moon predicts that night.
+pub proof fn every_explanation_agrees(reef: Reef, guess: Rule) {
+  require guess.moon == reef.rule.moon
+  require every year in 0..past_years { guess.rising(year) == reef.rule.rising(year) }
+  claim guess.rising(past_years) == reef.next_rising()
+
+  prove guess.rising(0) == reef.rule.rising(0) and guess.age == reef.rule.age
+  prove guess.opening <= reef.season().least
+  prove (reef.season().most - guess.opening) * calendar.slivers < reef.month()
+  proof moon.ages_repeat_monthly(guess.moon, guess.rising(past_years), reef.next_rising())
+}
