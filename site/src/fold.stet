@@ -6,6 +6,9 @@ import ./moon { LunarMonth }
 pub const narrowest = 24 * slivers
 pub const widest = 42 * slivers
 
+// The wall's edge rests on tenths of a night, unless it has snapped to the lunar month.
+pub const notch = slivers / 10
+
 // How far a button or a key moves the wall's edge.
 pub const step = slivers / 2
 
@@ -36,8 +39,8 @@ pub fn night_at(row: i32, x: i32, fold: Fold) -> Night? {
 
 // Where the wall's edge comes to rest when it's pulled to `wanted`.
 pub fn settle(wanted: Int, month: LunarMonth) -> Fold {
-  if month - snap_reach <= wanted <= month + snap_reach { return month }
-  wanted.clamp(narrowest, widest)
+  nearest = (wanted.clamp(narrowest, widest) + notch / 2) / notch * notch
+  if (nearest - month).abs() <= snap_reach { month } else { nearest }
 }
 
 // However the wall is folded, it reads in the order of time, and no tile overlaps another.
