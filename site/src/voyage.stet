@@ -1,0 +1,100 @@
+// A whole match: a round on each of four reefs, against the neighbor or a friend.
+import random
+import ./atlas { Leg }
+import ./calendar { NextYearNight }
+import ./neighbor { Hunch }
+import ./round { Round }
+import ./scoring { Canoes, Side }
+
+pub type Rival = neighbor | friend
+
+pub data Haul { leg: Leg, rising: NextYearNight, canoes: Canoes }
+
+pub fn Haul.buckets(self, side: Side) -> Int { @canoes.buckets(side, @rising) }
+
+pub fn Haul.miss(self, side: Side) -> Int? { @canoes.miss(side, @rising) }
+
+pub type Voyage {
+  pub readonly number: Int,
+  pub readonly rival: Rival,
+  pub readonly leg: Leg = :home,
+  pub readonly round: Round,
+  earlier_hauls: List<Haul> = [],
+  seconds_studied: Int = 0,
+}
+
+pub fn Voyage.new(number: Int, rival: Rival) -> Voyage {
+  Voyage { number, rival, round: Round(atlas.invent(number, :home)) }
+}
+
+pub fn Voyage.name(self, side: Side) -> Text { paddler_name(@rival, side) }
+
+table paddler_name(rival: Rival, side: Side) -> Str {
+  :neighbor | :mango => "You"
+  :neighbor | :taro  => "Rufus"
+  :friend   | :mango => "Mango"
+  :friend   | :taro  => "Taro"
+}
+
+// The home reef is for learning on, so there the neighbor never catches on.
+pub fn Voyage.hunch(self) -> Hunch {
+  if @leg == :home { :lost } else { neighbor.hunch_after(@seconds_studied) }
+}
+
+// This reef's haul, once it has been landed.
+pub fn Voyage.haul(self) -> Haul? {
+  if @round.stage != :landed { return none }
+  Haul { leg: @leg, rising: @round.reef.next_rising(), canoes: @round.canoes }
+}
+
+pub fn Voyage.hauls(self) -> List<Haul> {
+  if @haul() is some(latest) { @earlier_hauls + [latest] } else { @earlier_hauls }
+}
+
+pub fn Voyage.total(self, side: Side) -> Int { @hauls().sum(haul => haul.buckets(side)) }
+
+pub fn Voyage.next_leg(self) -> Leg? { Leg.all.get(Int(@leg) + 1) }
+
+pub fn Voyage.is_steered_by_hand(self, side: Side) -> Bool { side == :mango or @rival == :friend }
+
+pub fn Voyage.launch(edit self) { @round.launch(@leg.seconds) }
+
+pub fn Voyage.park(edit self, side: Side, night: NextYearNight) {
+  if @is_steered_by_hand(side) { @round.park(side, night) }
+}
+
+pub fn Voyage.drop_anchors(edit self) { @round.drop_anchors() }
+
+pub fn Voyage.pass_night(edit self) { @round.pass_night() }
+
+pub fn Voyage.pass_second(edit self) {
+  if @round.stage == :studying { @seconds_studied += 1 }
+  @round.count_down()
+  if @rival == :neighbor and @round.stage == :racing(@leg.seconds - neighbor.paddling_seconds) {
+    @round.park(:taro, @neighbors_choice())
+  }
+}
+
+fn Voyage.neighbors_choice(self) -> NextYearNight {
+  // The first streams of the voyage's number invent its reefs.
+  var rng = random.stream(@number, Leg.all.size + Int(@leg))
+  neighbor.choose(
+    @round.reef.next_rising(),
+    @hunch(),
+    u16.wrap(rng.next()),
+    @round.canoes.at(:mango),
+  )
+}
+
+// Does nothing until the catch is landed, or on the last reef.
+pub fn Voyage.sail_on(edit self) {
+  // No bucket is lost on the way, and none is counted twice.
+  claim @hauls() == old @hauls()
+
+  haul = @haul() else return
+  next = @next_leg() else return
+  @earlier_hauls.push(haul)
+  @leg = next
+  @round = Round(atlas.invent(@number, next))
+  @seconds_studied = 0
+}

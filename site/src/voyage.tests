@@ -1,0 +1,51 @@
+fn Voyage.pass_seconds(edit self, seconds: Int) {
+  for _ in 0..seconds { @pass_second() }
+}
+
+fn Voyage.play_round(edit self, miss: Int) {
+  @launch()
+  @park(:mango, @round.reef.next_rising() - miss)
+  @pass_seconds(@leg.seconds)
+  for _ in 0..365 { @pass_night() }
+}
+
+test "the buckets of four reefs add up, and the voyage ends there" (number: u16) {
+  var voyage = Voyage(number, :neighbor)
+  for miss in [0, 1, 50, 6] {
+    voyage.play_round(miss)
+    voyage.sail_on()
+    voyage.sail_on()
+  }
+
+  expect voyage.hauls().map(haul => haul.leg) == [:home, :second, :third, :last]
+  expect voyage.total(:mango) == 5 + 4 + 0 + 2 and voyage.total(:taro) == 1
+}
+
+test "the neighbor parks after four seconds, and nobody else can steer him" {
+  var voyage = Voyage(1, :neighbor)
+  voyage.launch()
+  voyage.park(:taro, 1500)
+  voyage.pass_seconds(3)
+  expect voyage.round.canoes.at(:taro) is none
+  voyage.pass_second()
+  expect voyage.round.canoes.at(:taro) is not none
+}
+
+test "nobody parks for a friend" {
+  var voyage = Voyage(1, :friend)
+  voyage.play_round(0)
+  expect voyage.round.canoes.at(:taro) is none
+}
+
+test "away from home, the neighbor gains on a slow rival, and starts afresh at each reef" {
+  var voyage = Voyage(1, :neighbor)
+  voyage.pass_seconds(500)
+  expect voyage.hunch() == :lost
+  voyage.play_round(0)
+  voyage.sail_on()
+  expect voyage.hunch() == :lost
+  voyage.pass_seconds(50)
+  expect voyage.hunch() == :sure
+  voyage.play_round(2)
+  expect voyage.total(:taro) >= 4
+}
