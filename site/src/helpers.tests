@@ -1,0 +1,48 @@
+// What the page tests share. They all play voyage 7, and read the wall back from its drawing.
+import test_tabs { BrowserTab, css, open_tab, wait }
+
+pub const home_risings = [276, 660, 1015, 1369]
+
+pub data DrawnTile { x: F64, y: F64, lightness: F64 }
+
+pub fn open_voyage() -> BrowserTab {
+  tab = open_tab("/?voyage=7")
+  tab.set_frame_rate(4)
+  wait(500ms)
+  tab
+}
+
+// The middle of each tile that's drawn, in reading order.
+pub fn drawn_tiles(tab: BrowserTab) -> List<DrawnTile> {
+  var tiles = List<DrawnTile>()
+  for coat in 1..=tab.count(css(".tiles")) {
+    target = css(".tiles:nth-of-type({coat})")
+    (_, some(last)) = attribute(tab, target, "fill").cut_last(' ') else panic("it's an hsl color")
+    lightness = number(last.replace("%)", ""))
+    for outline in attribute(tab, target, "d").split('M') {
+      if outline.is_empty() { continue }
+      (x, y) = point(outline.cut('m').0)
+      tiles.push(DrawnTile { x, y, lightness })
+    }
+  }
+
+  tiles.sorted_by(tile => (tile.y.ordered_bits(), tile.x.ordered_bits()))
+}
+
+// The place in reading order of the tile on which something has been put.
+pub fn tile_under(tab: BrowserTab, tiles: [DrawnTile], selector: Str) -> Int? {
+  (x, y) =
+    point(attribute(tab, css(selector), "transform").replace("translate(", "").replace(")", ""))
+  tiles.find_where(tile => tile.x.is_near(x, 0.1) and tile.y.is_near(y, 0.1))
+}
+
+pub fn attribute(tab: BrowserTab, target: Str, name: Str) -> Text {
+  tab.attribute(target, name) else panic("the attribute is missing")
+}
+
+pub fn number(text: Str) -> F64 { text.to_float() else panic("that isn't a number") }
+
+fn point(text: Str) -> (F64, F64) {
+  (x, some(y)) = text.cut(' ') else panic("a point has two numbers")
+  (number(x), number(y))
+}
