@@ -31,6 +31,10 @@ main { display: flex; flex-direction: column; min-height: 100svh; }
 
 .workshop { display: flex; flex-direction: column; gap: 0.7rem; height: max(26rem, 73svh - 1.6rem); }
 
+.workshop > header { display: flex; align-items: center; justify-content: space-between; padding-left: 17px; }
+.workshop h2 { font-size: 1.25rem; line-height: 1; }
+.workshop h2 small { color: var(--faded-ink); font: 500 0.8rem var(--font-sans); white-space: nowrap; }
+
 @media (max-width: 860px) {
   .shore { grid-template-columns: minmax(0, 1fr); align-content: start; gap: 0.8rem; padding-inline: 0.5rem; }
   .workshop { height: max(24rem, 100svh - 20rem); }

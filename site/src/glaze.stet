@@ -58,7 +58,8 @@ fn tint_of(glaze: Glaze, hue: Int) -> Tint {
   }
 }
 
-pub fn paint(all: [Batch], layout: Layout, hue: Int) -> Painting {
+// Each tile is shaken about its place by up to `rattle` pixels, to a beat of its own.
+pub fn paint(all: [Batch], layout: Layout, hue: Int, rattle: F64, time: F64) -> Painting {
   (width, height) = (layout.tile_width(), layout.short_row())
   (short_tile, tall_tile) = (outline(width, height), outline(width, layout.tall_row()))
   glint = "m{short(1.8 - width / 2.0)} {short(1.6 - height / 2.0)}h{short(width * 0.2)}"
@@ -71,7 +72,8 @@ pub fn paint(all: [Batch], layout: Layout, hue: Int) -> Painting {
     for (night, stamp) in batch.nights {
       area = layout.tile(night)
       (x, y) = area.middle()
-      start = move_to(x, y)
+      beat = time / 30.0 + F64(night * night % 61)
+      start = move_to(x + rattle * (beat * 0.7).cos(), y + rattle * beat.sin())
       tiles.add(start + (if area.height > height { tall_tile } else { short_tile }))
       if stamp is some(index) {
         painting.moons.add(start + moons[index])

@@ -12,6 +12,16 @@ pub fn open_voyage() -> BrowserTab {
   tab
 }
 
+// Takes hold of the edge and moves it by a number of tiles, without letting go.
+pub fn drag_edge(tab: BrowserTab, nights: F64) {
+  wall = tab.bounding_box(css("#wall"))
+  start = tab.bounding_box(css(".handle")).x + 5.0 - wall.x
+  tab.point_at(css(".handle"), 5.0, 50.0)
+  tab.pointer_down()
+  tab.point_at(css(".wall"), start + nights * (wall.width - 36.0) / 43.0, 50.0)
+  wait(2s)
+}
+
 // The middle of each tile that's drawn, in reading order.
 pub fn drawn_tiles(tab: BrowserTab) -> List<DrawnTile> {
   var tiles = List<DrawnTile>()

@@ -1,4 +1,15 @@
 .wall { position: relative; flex: 1; min-height: 0; }
+
+/* Combed mortar shows wherever the tiles have been pulled back. */
+.wall::before {
+  content: "";
+  position: absolute;
+  inset: -3px 0 -3px 20px;
+  border-radius: 6px;
+  background: repeating-radial-gradient(circle at 55% 115%, #e9dfca 0 7px, #dfd3ba 8px 10px, #f1e8d6 11px 12px);
+  box-shadow: inset 0 0 14px #6b542a26;
+}
+
 svg { position: absolute; inset: 0; width: 100%; height: 100%; overflow: visible; user-select: none; }
 
 .grout { fill: var(--grout); }
@@ -16,6 +27,13 @@ text { fill: var(--faded-ink); font-size: 10px; font-weight: 600; }
 .rising .shadow { stroke: var(--night); stroke-width: 4.5; }
 .mint { stroke: var(--mint); }
 .coral { stroke: var(--coral); }
+
+.plumb path { animation: drop 0.55s cubic-bezier(0.3, 1.25, 0.6, 1); }
+.glow { stroke: var(--mint); stroke-opacity: 0.35; stroke-width: 11; }
+.cord { stroke: #eafff6; stroke-width: 2; }
+.bob { fill: #e9b84f; stroke: #6d480c; stroke-linejoin: round; }
+
+@keyframes drop { from { transform: scaleY(0); } }
 
 @media (max-width: 560px) {
   text { font-size: 8.5px; }

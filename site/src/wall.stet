@@ -1,5 +1,6 @@
 // The wall of nights.
 import ./calendar { Month, Night, first_blank, past_years, year_length }
+import ./edge { Edge }
 import ./folding
 import ./game
 import ./glaze
@@ -11,16 +12,19 @@ pub view Wall() {
     <svg id="wall" role="img" aria-label="The wall of nights">
       <g><Tiles/></g>
       <Labels/>
+      if folding.is_lined_up { <PlumbLine/> }
       <g>
         for night in game.reef.past_risings() { <Rising night={night}/> }
       </g>
     </svg>
+    <Edge/>
   </div>
 }
 
 view Tiles() {
   live batches = glaze.batches(game.round)
-  live painting = glaze.paint(@batches, folding.layout, game.leg.hue)
+  live rattle = folding.rattle * folding.layout.short_row() * 0.16
+  live painting = glaze.paint(@batches, folding.layout, game.leg.hue, @rattle, folding.frame_time)
 
   <rect
     class="grout"
@@ -57,6 +61,17 @@ view Labels() {
     tile = folding.layout.tile(night)
     <text class="month" x={tile.x + 1.5} y={tile.middle().1}>{month.title.first_bytes(3)}</text>
   }
+}
+
+// The line stops short of next year, since following it down is the player's job.
+view PlumbLine() {
+  live length = folding.layout.past_height()
+
+  <g class="plumb" transform="translate({folding.layout.x_of(game.reef.plumb_line())} 0)">
+    <path class="glow" d="M0 0V{@length}"/>
+    <path class="cord" d="M0 0V{@length}"/>
+    <path class="bob" d="M0 {@length - 3.0}l6 7l-6 16l-6 -16z"/>
+  </g>
 }
 
 view Rising(night: Night) {

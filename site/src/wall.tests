@@ -1,5 +1,5 @@
-import test_tabs { BrowserTab, css }
-import ./helpers { DrawnTile, drawn_tiles, home_risings, open_voyage, tile_under }
+import test_tabs { BrowserTab, css, wait }
+import ./helpers { DrawnTile, drag_edge, drawn_tiles, home_risings, open_voyage, tile_under }
 
 with test_tabs
 
@@ -16,4 +16,48 @@ test "the wall has four glazed years with a rising in each, and then a blank one
 
   // This moon starts 11.9 nights old, so it's full on night 3 and new on night 18.
   expect tiles[3].lightness == 57.0 and tiles[18].lightness == 15.0
+}
+
+test "dragging the edge near the lunar month snaps the risings into a column" {
+  tab = open_voyage()
+  expect tab.is_visible("40.0 nights a row") and tab.count(css(".plumb")) == 0
+  drag_edge(tab, -10.3)
+  tab.pointer_up()
+  expect tab.is_visible("29.5 nights a row")
+  bob = tab.bounding_box(css(".bob"))
+  line = bob.x + bob.width / 2.0
+  expect tab.bounding_boxes(css(".rising rect")).all(box => box.x < line < box.x + box.width)
+}
+
+test "refolding moves the tiles, but keeps their order and what's on them" {
+  tab = open_voyage()
+  before = drawn_tiles(tab)
+  drag_edge(tab, -7.0)
+  after = drawn_tiles(tab)
+  expect before.count(tile => tile.y == before[0].y) == 40
+  expect after.count(tile => tile.y == after[0].y) == 33
+  expect after.map(tile => tile.lightness) == before.map(tile => tile.lightness)
+  expect drawn_risings(tab, after) == home_risings
+}
+
+test "the edge stops at the narrowest fold, and Escape undoes the drag" {
+  tab = open_voyage()
+  drag_edge(tab, -30.0)
+  expect tab.is_visible("24.0 nights a row") and tab.is_disabled("Shorter rows")
+  tab.press("escape")
+  tab.pointer_up()
+  expect tab.is_visible("40.0 nights a row")
+}
+
+test "the buttons and the arrow keys step into the column and out of it" {
+  tab = open_voyage()
+  drag_edge(tab, -9.8)
+  tab.pointer_up()
+  tab.click("Shorter rows")
+  wait(2s)
+  expect tab.count(css(".plumb")) == 1
+  tab.press_in(css(".handle"), "left")
+  expect tab.is_visible("29.0 nights a row") and tab.count(css(".plumb")) == 0
+  tab.click("Longer rows")
+  expect tab.is_visible("29.5 nights a row")
 }
