@@ -19,6 +19,17 @@ body, main { background: var(--plaster); color: var(--ink); }
 
 main { display: flex; flex-direction: column; min-height: 100svh; }
 
+.lagoon {
+  --margin: max(2.3rem, 50% - 43.7rem);
+  position: relative;
+  height: max(11rem, 27svh);
+  border-bottom: 5px solid #d2a243;
+  background: var(--night);
+}
+
+h1 { position: absolute; top: 1rem; left: var(--margin); color: var(--moon); font-size: 2rem; line-height: 1.05; }
+h1 em { color: var(--mint); }
+
 .shore {
   flex: 1;
   display: grid;
@@ -35,7 +46,13 @@ main { display: flex; flex-direction: column; min-height: 100svh; }
 .workshop h2 { font-size: 1.25rem; line-height: 1; }
 .workshop h2 small { color: var(--faded-ink); font: 500 0.8rem var(--font-sans); white-space: nowrap; }
 
+@media (prefers-reduced-motion: reduce) {
+  * { animation: none !important; transition: none !important; }
+}
+
 @media (max-width: 860px) {
+  .lagoon { --margin: 0.7rem; height: 11rem; }
+  h1 { top: 0.6rem; width: 6.4em; font-size: 1.15rem; }
   .shore { grid-template-columns: minmax(0, 1fr); align-content: start; gap: 0.8rem; padding-inline: 0.5rem; }
   .workshop { height: max(24rem, 100svh - 20rem); }
 }

@@ -1,11 +1,15 @@
 import ./atlas { Leg }
 import ./edge { FoldButtons }
 import ./game
+import ./lagoon { Lagoon }
 import ./wall { Wall }
 
 view Page() {
   <main class="light">
-    <h1>"Catch the Palolo Night"</h1>
+    <header class="lagoon">
+      <Lagoon/>
+      <h1>"Catch the " <em>"Palolo"</em> " Night"</h1>
+    </header>
     <div class="shore">
       <section class="workshop">
         <header>

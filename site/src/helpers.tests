@@ -22,6 +22,11 @@ pub fn drag_edge(tab: BrowserTab, nights: F64) {
   wait(2s)
 }
 
+pub fn point_at_night(tab: BrowserTab, night: Int) {
+  tile = drawn_tiles(tab)[night]
+  tab.point_at(css(".wall"), tile.x, tile.y)
+}
+
 // The middle of each tile that's drawn, in reading order.
 pub fn drawn_tiles(tab: BrowserTab) -> List<DrawnTile> {
   var tiles = List<DrawnTile>()

@@ -25,11 +25,11 @@ table shape_at(percent: Int) -> Str {
   4..=19  => "waxing crescent"
   20..=29 => "first quarter"
   30..=45 => "waxing gibbous"
-  46..=53 => "full moon"
+  46..=53 => "full"
   54..=69 => "waning gibbous"
   70..=79 => "last quarter"
   80..=95 => "waning crescent"
-  else    => "new moon"
+  else    => "new"
 }
 
 pub proof fn ages_repeat_monthly(moon: Moon, a: Night, b: Night) {

@@ -6,8 +6,8 @@ test "the moon ages a night at a time, in months of 30 and 29 nights" {
 
 test "the moon swells and thins" {
   expect [0, 3, 7, 11, 15, 18, 22, 26, 29].map(night => ours.shape_name(night)) == [
-    "new moon", "waxing crescent", "first quarter", "waxing gibbous", "full moon",
-    "waning gibbous", "last quarter", "waning crescent", "new moon",
+    "new", "waxing crescent", "first quarter", "waxing gibbous", "full",
+    "waning gibbous", "last quarter", "waning crescent", "new",
   ]
   expect ours.light(0) == 0.0 and ours.light(15) > 0.99 and ours.light(22).is_near(0.5, 0.02)
 }

@@ -5,17 +5,37 @@ import ./folding
 import ./game
 import ./glaze
 import ./layout { gutter }
+import ./scrubbing
 import ./shapes
+import ./steering
 
 pub view Wall() {
   <div class="wall">
-    <svg id="wall" role="img" aria-label="The wall of nights">
+    <svg aria-hidden="true">
       <g><Tiles/></g>
       <Labels/>
+    </svg>
+    <svg
+      id="wall"
+      tabindex="0"
+      role="slider"
+      aria-label="The wall of nights"
+      aria-valuemin="0"
+      aria-valuemax={calendar.last_night}
+      aria-valuenow={scrubbing.night}
+      aria-valuetext="{calendar.full_date(scrubbing.night)}. {scrubbing.description}"
+      on.pointerdown={steering.point(event)}
+      on.pointermove={steering.point(event)}
+      on.keydown.left.prevent={steering.scrub(:left)}
+      on.keydown.right.prevent={steering.scrub(:right)}
+      on.keydown.up.prevent={steering.scrub(:up)}
+      on.keydown.down.prevent={steering.scrub(:down)}
+    >
       if folding.is_lined_up { <PlumbLine/> }
       <g>
         for night in game.reef.past_risings() { <Rising night={night}/> }
       </g>
+      <Cursor/>
     </svg>
     <Edge/>
   </div>
@@ -79,7 +99,7 @@ view Rising(night: Night) {
   live reach = @tile.width * 0.35 + 6.0
 
   <g class="rising" transform="translate({@tile.middle().0} {@tile.middle().1})">
-    <g class="burst">
+    <g class="burst" class.erupting={night == scrubbing.night}>
       for arm in 0..10 {
         outline = "M{@tile.width * 0.3} 0{shapes.squiggle(@reach)}"
         <g transform="rotate({arm * 36 + 10})">
@@ -96,5 +116,23 @@ view Rising(night: Night) {
       rx="2"
     />
     <path class="mint" d="M{-@tile.width * 0.35} 0{shapes.squiggle(@tile.width * 0.7)}"/>
+  </g>
+}
+
+// A frame round the picked night, with its date on a tag that stays within the wall.
+view Cursor() {
+  live tile = folding.layout.tile(scrubbing.night)
+  live frame = "M0 0{shapes.slab(@tile.width + 2.0, @tile.height + 2.0)}"
+  live x = @tile.middle().0
+  live tag_x = @x.clamp(48.0, folding.layout.width - 48.0) - @x
+  live tag_y = if @tile.y < 45.0 { 38 } else { -38 }
+
+  <g class="cursor" transform="translate({@x} {@tile.middle().1})">
+    <path class="outer" d={@frame}/>
+    <path class="inner" d={@frame}/>
+    <g transform="translate({@tag_x} {@tag_y})">
+      <rect x="-44" y="-10" width="88" height="20" rx="10"/>
+      <text>{calendar.date(scrubbing.night)}</text>
+    </g>
   </g>
 }
