@@ -27,6 +27,7 @@ main { display: flex; flex-direction: column; min-height: 100svh; }
   background: var(--night);
 }
 
+h1, h2, h3 { margin: 0; font-family: var(--font-heading); }
 h1 { position: absolute; top: 1rem; left: var(--margin); color: var(--moon); font-size: 2rem; line-height: 1.05; }
 h1 em { color: var(--mint); }
 
@@ -45,6 +46,8 @@ h1 em { color: var(--mint); }
 .workshop > header { display: flex; align-items: center; justify-content: space-between; padding-left: 17px; }
 .workshop h2 { font-size: 1.25rem; line-height: 1; }
 .workshop h2 small { color: var(--faded-ink); font: 500 0.8rem var(--font-sans); white-space: nowrap; }
+
+aside { display: flex; flex-direction: column; gap: 0.8rem; padding-top: 0.3rem; }
 
 @media (prefers-reduced-motion: reduce) {
   * { animation: none !important; transition: none !important; }

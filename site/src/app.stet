@@ -2,6 +2,7 @@ import ./atlas { Leg }
 import ./edge { FoldButtons }
 import ./game
 import ./lagoon { Lagoon }
+import ./logbook { Logbook }
 import ./wall { Wall }
 
 view Page() {
@@ -18,6 +19,7 @@ view Page() {
         </header>
         <Wall/>
       </section>
+      <aside><Logbook/></aside>
     </div>
   </main>
 }

@@ -4,6 +4,7 @@ import ./calendar { day_of, full_date }
 import ./scenery { Islands, horizon }
 import ./scrubbing
 import ./shapes { noise }
+import ./swarm { Swarm }
 
 const moon_y = 66.0
 const moon_radius = 44.0
@@ -20,6 +21,7 @@ pub view Lagoon() {
     <rect x="-3000" y={horizon} width="6000" height="220" fill="url(#sea)"/>
     <Ripples light={@light}/>
     <Islands/>
+    if scrubbing.has_risen { <Swarm/> }
   </svg>
   <p class="caption" class.risen={scrubbing.has_risen}>
     <strong>{full_date(scrubbing.night)}</strong>

@@ -46,3 +46,28 @@ test "the arrow keys scrub by a night or a row, and stop at the end of the wall"
   expect tile_under(tab, drawn_tiles(tab), ".cursor") == 81
   expect tab.texts(css(".cursor text")) == ["23 March"]
 }
+
+test "worms swarm on the night of a rising, and not on the nights beside it" {
+  tab = open_voyage()
+  for night in [659, 660, 661, 1753] {
+    point_at_night(tab, night)
+    expected = if night == 660 { 1 } else { 0 }
+    expect tab.count(css(".swarm")) == expected and tab.count(css(".erupting")) == expected
+  }
+}
+
+test "a finger that lands just beside a rising finds it" {
+  tab = open_voyage()
+  tile = drawn_tiles(tab)[660]
+  tab.finger_down(css(".wall"), tile.x, tile.y + 9.0)
+  expect tab.count(css(".swarm")) == 1
+}
+
+test "the logbook lists the past risings, and shows each in the lagoon" {
+  tab = open_voyage()
+  expect tab.texts(css(".logbook .date")) == ["4 October", "23 October", "13 October", "2 October"]
+  (track, dot) = (tab.bounding_boxes(css(".track"))[1], tab.bounding_boxes(css(".dot"))[1])
+  expect ((dot.x + dot.width / 2.0 - track.x) / track.width).is_near(295.5 / 365.0, 0.005)
+  tab.click("13 October, year 3")
+  expect tab.texts(css(".caption strong")) == ["13 October, year 3"]
+}

@@ -1,12 +1,25 @@
 // What the pointer and the keys do on the wall.
 import ./calendar { Night, slivers }
 import ./folding
+import ./game
 import ./scrubbing
 
 pub type Direction = left | right | up | down
 
+// A fingertip is much wider than a tile, so it finds a rising from this many pixels away.
+const fingertip = 12.0
+
 pub fn point(event: PointerEvent) {
-  if folding.layout.night_at(event.x, event.y) is some(night) { scrubbing.pick(night) }
+  if night_under(event) is some(night) { scrubbing.pick(night) }
+}
+
+fn night_under(event: PointerEvent) -> Night? {
+  for night in game.reef.past_risings() {
+    (x, y) = folding.layout.tile(night).middle()
+    if event.touch and (x - event.x).hypot(y - event.y) < fingertip { return night }
+  }
+
+  folding.layout.night_at(event.x, event.y)
 }
 
 pub fn scrub(direction: Direction) {

@@ -25,31 +25,6 @@ text { fill: var(--faded-ink); font-size: 10px; font-weight: 600; }
 .month { font-size: 9px; dominant-baseline: central; }
 .tick { stroke: var(--grout); }
 
-.rising rect { fill: var(--coral); stroke: #fff; stroke-width: 1.2; }
-.rising path { fill: none; stroke-width: 2; stroke-linecap: round; }
-.rising .shadow { stroke: var(--night); stroke-width: 4.5; }
-.mint { stroke: var(--mint); }
-.coral { stroke: var(--coral); }
-
-.burst { scale: 0.85; transition: scale 0.35s cubic-bezier(0.3, 2, 0.5, 1); }
-.burst.erupting { scale: 1.45; animation: swirl 9s linear infinite; }
-
-@keyframes swirl { to { rotate: 1turn; } }
-
-.cursor path { fill: none; stroke-linejoin: round; }
-.cursor .outer { stroke: var(--night); stroke-width: 4; }
-.cursor .inner { stroke: #fff; stroke-width: 1.8; }
-.cursor rect { fill: var(--night); stroke: #fff8; }
-.cursor text { fill: #fff; font-size: 11px; text-anchor: middle; dominant-baseline: central; }
-#wall:focus-visible .cursor rect { stroke: var(--mint); stroke-width: 3; }
-
-.plumb path { animation: drop 0.55s cubic-bezier(0.3, 1.25, 0.6, 1); }
-.glow { stroke: var(--mint); stroke-opacity: 0.35; stroke-width: 11; }
-.cord { stroke: #eafff6; stroke-width: 2; }
-.bob { fill: #e9b84f; stroke: #6d480c; stroke-linejoin: round; }
-
-@keyframes drop { from { transform: scaleY(0); } }
-
 @media (max-width: 560px) {
   text { font-size: 8.5px; }
 }
