@@ -15,6 +15,9 @@
   --font-heading: "Iowan Old Style", Palatino, Georgia, "Liberation Serif", serif;
 }
 
+.side-mango { --paint: #ffb62e; }
+.side-taro { --paint: #c58bff; }
+
 body, main { background: var(--plaster); color: var(--ink); }
 
 main { display: flex; flex-direction: column; min-height: 100svh; }

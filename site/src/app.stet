@@ -1,12 +1,14 @@
 import ./atlas { Leg }
+import ./coach { Coach }
 import ./edge { FoldButtons }
 import ./game
+import ./keys
 import ./lagoon { Lagoon }
 import ./logbook { Logbook }
 import ./wall { Wall }
 
 view Page() {
-  <main class="light">
+  <main class="light" on.keydown={keys.press(event)}>
     <header class="lagoon">
       <Lagoon/>
       <h1>"Catch the " <em>"Palolo"</em> " Night"</h1>
@@ -19,7 +21,10 @@ view Page() {
         </header>
         <Wall/>
       </section>
-      <aside><Logbook/></aside>
+      <aside>
+        <Coach/>
+        <Logbook/>
+      </aside>
     </div>
   </main>
 }

@@ -11,7 +11,7 @@
 .handle { position: absolute; inset: 0 -20px 0 0; cursor: ew-resize; outline: none; }
 .handle::before { content: ""; position: absolute; top: calc(35% - 26px); left: -16px; width: 44px; height: 52px; }
 
-.knob {
+.knob, .clock {
   position: absolute;
   top: 35%;
   left: 50%;
@@ -29,8 +29,11 @@
   transition: scale 0.15s;
 }
 
-.handle:is(:hover, .dragging) + .knob { scale: 1.15; }
-.handle:focus-visible + .knob { outline: 3px solid var(--ink); outline-offset: 2px; }
+.clock { top: 60%; width: 46px; height: 46px; border-color: #fff; background: var(--ink); color: #fff; font-size: 1.4rem; font-weight: 700; }
+.clock.urgent { background: #c22f22; scale: 1.15; }
+
+.handle:is(:hover, .dragging) ~ .knob { scale: 1.15; }
+.handle:focus-visible ~ .knob { outline: 3px solid var(--ink); outline-offset: 2px; }
 
 .fold-buttons { display: flex; align-items: center; gap: 0.3rem; }
 .row-length { min-width: 8.6em; text-align: center; font-weight: 600; font-variant-numeric: tabular-nums; white-space: nowrap; }

@@ -4,13 +4,22 @@ import extra/panes/divider { Divider }
 import ./calendar { slivers }
 import ./fold
 import ./folding
+import ./game
 
 live row_length = "{(F64(folding.chosen) / F64(slivers)).to_fixed(1)} nights a row"
 
 pub view Edge() {
   live step_pixels = folding.layout.x_of(fold.step) - folding.layout.x_of(0)
 
-  <div class="edge" style.left="{folding.layout.right_edge()}px">
+  // The arrow keys also paddle a canoe. So the edge keeps them to itself while it has the focus,
+  // and hands the focus back after a drag in the middle of a race.
+  <div
+    class="edge"
+    style.left="{folding.layout.right_edge()}px"
+    on.keydown.left={event.stop_propagation()}
+    on.keydown.right={event.stop_propagation()}
+    on.pointerup={if game.is_racing { Window.focus("wall") }}
+  >
     <Divider
       class="handle"
       label="The wall's edge"
@@ -22,6 +31,11 @@ pub view Edge() {
       on.grab={folding.grab()}
       on.move={folding.drag(value)}
     />
+    if game.stage is :racing(seconds_left) {
+      <span class="clock" class.urgent={seconds_left <= 5} role="timer" aria-label="Seconds left">
+        "{seconds_left}"
+      </span>
+    }
     <span class="knob"><Icon name={icons.chevrons_left_right}/></span>
   </div>
 }

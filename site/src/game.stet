@@ -1,5 +1,7 @@
-// The voyage that's being played.
+// The voyage that's being played, and the clocks that drive it.
 import router
+import ./calendar { NextYearNight }
+import ./scoring { Side }
 import ./voyage { Voyage }
 
 pub var current = Voyage(linked_number() else random_number(), :neighbor)
@@ -7,7 +9,49 @@ pub var current = Voyage(linked_number() else random_number(), :neighbor)
 pub live round = @current.round
 pub live reef = @round.reef
 pub live leg = @current.leg
+pub live stage = @round.stage
+pub live is_racing = @stage is :racing(_)
 
 fn linked_number() -> Int? { (try router.query("voyage")).to_int() }
 
 fn random_number() -> Int { Random.below(1_000_000) }
+
+pub fn launch() { @current.launch() }
+
+pub fn park(side: Side, night: NextYearNight) { @current.park(side, night) }
+
+pub fn drop_anchors() { @current.drop_anchors() }
+
+task count_seconds {
+  run while @stage == :studying or @is_racing
+  restart on @is_racing
+
+  loop {
+    await sleep(1s)
+    if Window.is_visible() { @current.pass_second() }
+  }
+}
+
+task sweep {
+  run while @stage == :sweeping
+
+  var last_frame = await Window.next_frame(), nights_due = 0.0
+  loop {
+    now = await Window.next_frame()
+
+    // A hidden tab gets no frames, so a long gap counts as a short one.
+    nights_due += min(now - last_frame, 250.0) / 1000.0 * nights_a_second()
+    last_frame = now
+    while nights_due >= 1.0 {
+      @current.pass_night()
+      nights_due -= 1.0
+    }
+  }
+}
+
+// Time slows as it passes a canoe, for the suspense.
+fn nights_a_second() -> F64 {
+  gaps =
+    Side.all.filter_map(side => @round.canoes.at(side)).map(night => (night - @round.today).abs())
+  min(5.0 + 4.0 * F64(gaps.min() else calendar.year_length), 85.0)
+}

@@ -1,5 +1,5 @@
 // What the page tests share. They all play voyage 7, and read the wall back from its drawing.
-import test_tabs { BrowserTab, css, open_tab, wait }
+import test_tabs { BrowserTab, becomes_true, css, open_tab, wait }
 
 pub const home_risings = [276, 660, 1015, 1369]
 
@@ -25,6 +25,25 @@ pub fn drag_edge(tab: BrowserTab, nights: F64) {
 pub fn point_at_night(tab: BrowserTab, night: Int) {
   tile = drawn_tiles(tab)[night]
   tab.point_at(css(".wall"), tile.x, tile.y)
+}
+
+pub fn click_night(tab: BrowserTab, night: Int) {
+  point_at_night(tab, night)
+  tab.pointer_down()
+  tab.pointer_up()
+}
+
+// Races Rufus to a night, and waits for the catch.
+pub fn race_to(tab: BrowserTab, night: Int) {
+  tab.click("Launch the canoes")
+  click_night(tab, night)
+  wait(4500ms)
+  tab.click("Drop anchors")
+  wait_for_catch(tab)
+}
+
+pub fn wait_for_catch(tab: BrowserTab) {
+  expect becomes_true(40s, () => tab.count(css(".verdict")) == 1)
 }
 
 // The middle of each tile that's drawn, in reading order.

@@ -22,3 +22,11 @@
 .bob { fill: #e9b84f; stroke: #6d480c; stroke-linejoin: round; }
 
 @keyframes drop { from { transform: scaleY(0); } }
+
+.berth { fill: var(--paint); stroke: #fff; }
+.boat { fill: var(--paint); stroke: var(--night); stroke-width: 1.4; stroke-linejoin: round; animation: rock 1.3s ease-in-out infinite alternate; }
+
+@keyframes rock {
+  from { rotate: -6deg; }
+  to { rotate: 6deg; }
+}

@@ -2,6 +2,7 @@
 import ./calendar { Night }
 import ./folding
 import ./game
+import ./scoring { Side }
 import ./scrubbing
 import ./shapes
 
@@ -55,6 +56,20 @@ pub view Cursor() {
     <g transform="translate({@tag_x} {@tag_y})">
       <rect x="-44" y="-10" width="88" height="20" rx="10"/>
       <text>{calendar.date(scrubbing.night)}</text>
+    </g>
+  </g>
+}
+
+pub view Canoe(side: Side, night: Night) {
+  live tile = folding.layout.tile(night)
+
+  <g class="canoe side-{side.name}" transform="translate({@tile.middle().0} {@tile.middle().1})">
+    <path class="berth" d="M0 0{shapes.slab(@tile.width, @tile.height)}"/>
+    <g transform="scale({max(@tile.width / 20.0, 0.65)})">
+      <path
+        class="boat"
+        d="M-13 -3q13 4 26 0q-3 8 -13 8t-13 -8zM-1 -2q-9 -9 -6 -19q6 5 15 2q-1 10 -9 17z"
+      />
     </g>
   </g>
 }

@@ -7,7 +7,10 @@ var picked: Night = max(game.reef.rule.rising(0) - 36, 0)
 // Until someone picks a night, the page shows how by drifting up to the first rising.
 var is_drifting = not Window.matches_media("(prefers-reduced-motion: reduce)")
 
-pub live night: Night = @picked
+// A mouse that's resting on the wall mustn't scrub away from the catch as soon as it's landed.
+var is_celebrating = false
+
+pub live night: Night = if game.stage == :sweeping { game.round.today } else { @picked }
 pub live sighting = game.round.sighting(@night)
 pub live has_risen = @sighting?.has_risen else false
 
@@ -22,6 +25,19 @@ pub live description: Text = match @sighting {
 pub fn pick(wanted: Night) {
   @is_drifting = false
   @picked = wanted
+}
+
+pub fn hover(wanted: Night) {
+  if not (@is_celebrating and game.stage == :landed) { pick(wanted) }
+}
+
+task celebrate {
+  run while game.stage == :landed
+
+  pick(game.round.today)
+  @is_celebrating = true
+  await sleep(4s)
+  @is_celebrating = false
 }
 
 task drift {

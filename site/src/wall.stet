@@ -5,7 +5,8 @@ import ./folding
 import ./game
 import ./glaze
 import ./layout { gutter }
-import ./marks { Cursor, PlumbLine, Rising }
+import ./marks { Canoe, Cursor, PlumbLine, Rising }
+import ./scoring { Side }
 import ./scrubbing
 import ./steering
 
@@ -24,7 +25,9 @@ pub view Wall() {
       aria-valuemax={calendar.last_night}
       aria-valuenow={scrubbing.night}
       aria-valuetext="{calendar.full_date(scrubbing.night)}. {scrubbing.description}"
-      on.pointerdown={steering.point(event)}
+      on.pointerdown={steering.press(event)}
+      on.pointerup={steering.release(event)}
+      on.pointercancel={steering.release(event)}
       on.pointermove={steering.point(event)}
       on.keydown.left.prevent={steering.scrub(:left)}
       on.keydown.right.prevent={steering.scrub(:right)}
@@ -34,8 +37,12 @@ pub view Wall() {
       if folding.is_lined_up { <PlumbLine/> }
       <g>
         for night in game.reef.past_risings() { <Rising night={night}/> }
+        if game.stage == :landed { <Rising night={game.round.today}/> }
       </g>
       <Cursor/>
+      for side in Side.all {
+        if game.round.canoes.at(side) is some(night) { <Canoe side={side} night={night}/> }
+      }
     </svg>
     <Edge/>
   </div>

@@ -1,0 +1,24 @@
+/* An enamel sign. Its height is steady, so that what's below doesn't jump as the words change. */
+.coach {
+  display: flex;
+  flex-direction: column;
+  gap: 0.35rem;
+  min-height: 12.2rem;
+  padding: 1rem 1.1rem;
+  border-radius: 0.9rem;
+  background: var(--enamel);
+  box-shadow: 0 2px 8px #4b351333;
+  outline: 2px solid var(--ink);
+  outline-offset: -7px;
+}
+
+h3 { font-size: 1.2rem; line-height: 1.2; }
+p { margin: 0; font-size: 0.9rem; line-height: 1.4; }
+footer { display: flex; align-items: center; gap: 0.5rem; margin-top: auto; padding-top: 0.3rem; }
+footer > button:first-child { flex: 1; }
+small { color: var(--faded-ink); font-size: 0.75rem; }
+
+@media (max-width: 860px) {
+  .coach { min-height: 9.6rem; padding-block: 0.8rem; }
+  p { font-size: 0.82rem; }
+}

@@ -1,0 +1,90 @@
+// The sign beside the wall, which says what to do next.
+import icons { Icon }
+import ./calendar { date, day_name }
+import ./folding
+import ./game
+import ./steering
+import ./voyage { Haul }
+import ./wording
+
+pub view Coach() {
+  <section class="coach" aria-live="polite">
+    match game.stage {
+      :studying => <Studying/>
+      :racing(_) => <Racing/>
+      :sweeping => {
+        <h3>"Time sweeps forward…"</h3>
+        <p>"Anchors are down. Watch the water."</p>
+      }
+      :landed => if game.current.haul() is some(haul) { <Landed haul={haul}/> }
+    }
+  </section>
+}
+
+view Studying() {
+  live season = game.reef.season()
+
+  fn launch() {
+    game.launch()
+    Window.focus("wall")
+  }
+
+  if folding.is_lined_up {
+    <h3>"They line up!"</h3>
+    <p>
+      "Each row is now one moon. Follow the plumb line down to the blank tile between "
+      <strong>{day_name(@season.least)}</strong>
+      " and "
+      <strong>{day_name(@season.most)}</strong> "."
+    </p>
+  } else {
+    <h3>"When will the worms rise next?"</h3>
+    <p>
+      "Each tile is a night, so run your finger along them. Then "
+      <strong>"drag the wall's brass edge"</strong> " until the four risings stand in a column."
+    </p>
+  }
+  <footer>
+    <button class.primary={folding.is_lined_up} on.click={launch()}>"Launch the canoes"</button>
+    <small>"{game.leg.seconds} seconds to park"</small>
+  </footer>
+}
+
+view Racing() {
+  live is_beached = game.round.canoes.at(:mango) is none
+
+  <h3>"Park your canoe!"</h3>
+  <p>"Tap one of next year's blank tiles, or use the arrow keys. A tile holds only one canoe."</p>
+  <footer>
+    <button
+      class="primary"
+      disabled={not game.round.are_both_parked()}
+      on.click={game.drop_anchors()}
+    >
+      "Drop anchors"
+    </button>
+    <button
+      class="icon"
+      aria-label="A night earlier"
+      disabled={@is_beached}
+      on.click={steering.paddle(:mango, :left)}
+    >
+      <Icon name={icons.arrow_left}/>
+    </button>
+    <button
+      class="icon"
+      aria-label="A night later"
+      disabled={@is_beached}
+      on.click={steering.paddle(:mango, :right)}
+    >
+      <Icon name={icons.arrow_right}/>
+    </button>
+  </footer>
+}
+
+view Landed(haul: Haul) {
+  <h3 class="verdict">{wording.verdict(game.current, haul)}</h3>
+  <p>
+    "The palolo rose on " <strong>{date(haul.rising)}</strong> ". {wording.secret(game.reef.rule)}"
+  </p>
+}

@@ -1,0 +1,100 @@
+import test_tabs { BrowserTab, css, role, wait }
+import ./helpers {
+  click_night, drag_edge, drawn_tiles, open_voyage, point_at_night, race_to, tile_under,
+  wait_for_catch,
+}
+
+with test_tabs
+
+fn own_canoe(tab: BrowserTab) -> Int? { tile_under(tab, drawn_tiles(tab), ".canoe.side-mango") }
+
+test "doing just what the sign says wins five buckets" {
+  set_time_limit(120s)
+  tab = open_voyage()
+  drag_edge(tab, -10.5)
+  tab.pointer_up()
+  expect tab.texts(css(".coach strong")) == ["2 October", "23 October"]
+
+  // These are next year's tiles between those dates.
+  tiles = drawn_tiles(tab)[1460 + 274..=1460 + 295]
+  bob = tab.bounding_box(css(".bob"))
+  line = bob.x + bob.width / 2.0 - tab.bounding_box(css("#wall")).x
+  nearest = tiles.min_by(tile => (tile.x - line).abs().ordered_bits()) else panic("no tiles")
+
+  tab.click("Launch the canoes")
+  tab.point_at(css(".wall"), line, nearest.y)
+  tab.pointer_down()
+  tab.pointer_up()
+  wait_for_catch(tab)
+  expect tab.texts(css(".coach > h3, .coach > p")) == [
+    "You fill 5 buckets!",
+    "The palolo rose on 21 October. Here they rise on the first night from 1 October onward when the moon is 22 nights old.",
+  ]
+}
+
+test "time glazes the tiles as far as the rising, and a poor guess loses" {
+  set_time_limit(120s)
+  tab = open_voyage()
+  race_to(tab, 1500)
+  tiles = drawn_tiles(tab)
+  expect tab.is_visible("Rufus fills 1 bucket!")
+  expect tiles.find_where(tile => tile.lightness > 80.0) == 1754
+  expect tile_under(tab, tiles, ".rising:nth-child(5)") == 1753
+  click_night(tab, 1600)
+  expect own_canoe(tab) == 1500 and tab.count(css(".swarm")) == 1
+}
+
+test "a canoe can't be parked before the launch, or in the past" {
+  tab = open_voyage()
+  click_night(tab, 1753)
+  tab.click("Launch the canoes")
+  click_night(tab, 1459)
+  point_at_night(tab, 1753)
+  wait(5s)
+  expect tab.count(css(".canoe.side-mango")) == 0 and tab.is_disabled("Drop anchors")
+}
+
+test "a canoe follows a drag, until time runs out" {
+  tab = open_voyage()
+  tab.click("Launch the canoes")
+  point_at_night(tab, 1600)
+  tab.pointer_down()
+  point_at_night(tab, 1700)
+  wait(19500ms)
+  expect tab.texts(role(:timer)) == ["1"]
+  wait(1s)
+  point_at_night(tab, 1753)
+  expect own_canoe(tab) == 1700
+}
+
+test "the keys and the buttons nudge a canoe, but not off the wall" {
+  tab = open_voyage()
+  tab.click("Launch the canoes")
+  click_night(tab, 1823)
+  for key in ["right", "right", "down", "up"] { tab.press(key) }
+  tab.click("A night earlier")
+  tab.press("left")
+  expect own_canoe(tab) == 1782
+}
+
+test "refolding in the middle of a race leaves a canoe on its night" {
+  tab = open_voyage()
+  tab.click("Launch the canoes")
+  click_night(tab, 1700)
+  drag_edge(tab, -6.0)
+  tab.pointer_up()
+  tab.press("right")
+  expect own_canoe(tab) == 1701 and tab.is_visible("34.0 nights a row")
+  tab.press_in(css(".handle"), "right")
+  wait(2s)
+  expect own_canoe(tab) == 1701 and tab.is_visible("34.5 nights a row")
+}
+
+test "the clock waits while the tab is hidden" {
+  tab = open_voyage()
+  tab.click("Launch the canoes")
+  tab.hide()
+  wait(30s)
+  tab.show()
+  expect tab.texts(role(:timer)) == ["20"]
+}
