@@ -5,6 +5,7 @@ import ./game
 import ./keys
 import ./lagoon { Lagoon }
 import ./logbook { Logbook }
+import ./scoreboard { Scoreboard }
 import ./wall { Wall }
 
 view Page() {
@@ -24,6 +25,7 @@ view Page() {
       <aside>
         <Coach/>
         <Logbook/>
+        <Scoreboard/>
       </aside>
     </div>
   </main>

@@ -1,7 +1,10 @@
 // The lagoon above the wall, on whichever night is picked. Its middle is at x = 0, and it runs far
 // past both sides of its viewBox, so that it fills a window of any width.
 import ./calendar { day_of, full_date }
+import ./game
+import ./paddlers { Outrigger }
 import ./scenery { Islands, horizon }
+import ./scoring { Side }
 import ./scrubbing
 import ./shapes { noise }
 import ./swarm { Swarm }
@@ -22,6 +25,9 @@ pub view Lagoon() {
     <Ripples light={@light}/>
     <Islands/>
     if scrubbing.has_risen { <Swarm/> }
+    for side in Side.all {
+      if game.is_racing or game.round.canoes.at(side) is not none { <Outrigger side={side}/> }
+    }
   </svg>
   <p class="caption" class.risen={scrubbing.has_risen}>
     <strong>{full_date(scrubbing.night)}</strong>
