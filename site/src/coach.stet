@@ -4,11 +4,12 @@ import ./calendar { date, day_name }
 import ./folding
 import ./game
 import ./steering
+import ./tally { Tally }
 import ./voyage { Haul }
 import ./wording
 
 pub view Coach() {
-  <section class="coach" aria-live="polite">
+  <section class="coach" aria-live="polite" tabindex="-1">
     match game.stage {
       :studying => <Studying/>
       :racing(_) => <Racing/>
@@ -36,6 +37,13 @@ view Studying() {
       <strong>{day_name(@season.least)}</strong>
       " and "
       <strong>{day_name(@season.most)}</strong> "."
+    </p>
+  } else if game.leg != :home {
+    <h3>"A stranger moon"</h3>
+    <p>
+      "This reef has a month and a season of its own. "
+      <strong>"Drag the edge"</strong> " until the moon's stripes stand upright."
+      if game.current.rival == :neighbor { " The longer you take, the better Rufus will guess." }
     </p>
   } else {
     <h3>"When will the worms rise next?"</h3>
@@ -83,8 +91,18 @@ view Racing() {
 }
 
 view Landed(haul: Haul) {
+  var shows_tally = false
+
   <h3 class="verdict">{wording.verdict(game.current, haul)}</h3>
   <p>
     "The palolo rose on " <strong>{date(haul.rising)}</strong> ". {wording.secret(game.reef.rule)}"
   </p>
+  <footer>
+    if game.current.next_leg() is some(next) {
+      <button class="primary" on.click={game.sail_on()}>"Sail on to {next.title}"</button>
+    } else {
+      <button class="primary" on.click={@shows_tally = true}>"See the final tally"</button>
+    }
+  </footer>
+  if @shows_tally { <Tally on.close={@shows_tally = false}/> }
 }

@@ -36,6 +36,12 @@ fn pull_to(wanted: Int) {
   if Window.matches_media("(prefers-reduced-motion: reduce)") { @shown = @chosen }
 }
 
+task scramble {
+  restart on game.reef
+
+  pull_to(atlas.opening_fold(game.reef))
+}
+
 task glide {
   run while @shown != @chosen or @rattle > 0.0
 

@@ -2,7 +2,7 @@
 import router
 import ./calendar { NextYearNight }
 import ./scoring { Side }
-import ./voyage { Voyage }
+import ./voyage { Rival, Voyage }
 
 pub var current = Voyage(linked_number() else random_number(), :neighbor)
 
@@ -21,6 +21,10 @@ pub fn launch() { @current.launch() }
 pub fn park(side: Side, night: NextYearNight) { @current.park(side, night) }
 
 pub fn drop_anchors() { @current.drop_anchors() }
+
+pub fn sail_on() { @current.sail_on() }
+
+pub fn start_over(rival: Rival) { @current = Voyage(random_number(), rival) }
 
 task count_seconds {
   run while @stage == :studying or @is_racing

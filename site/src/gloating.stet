@@ -57,6 +57,14 @@ fn on_landing(voyage: Voyage, haul: Haul) -> Text {
   one_of(victories, voyage)
 }
 
+pub fn farewell(voyage: Voyage) -> Text {
+  match voyage.leaders() {
+    [:mango] => "Best of nine? I was molting."
+    [:taro] => "I shall be announcing this every morning, at dawn."
+    else => "Let's call it a draw that I won."
+  }
+}
+
 fn one_of(lines: [Str], voyage: Voyage) -> Text {
   lines[(voyage.number.floor_mod(lines.size) + Int(voyage.leg)) % lines.size]
 }

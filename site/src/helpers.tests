@@ -35,6 +35,7 @@ pub fn click_night(tab: BrowserTab, night: Int) {
 
 // Races Rufus to a night, and waits for the catch.
 pub fn race_to(tab: BrowserTab, night: Int) {
+  wait(2s)  // At a new reef, the tiles are still sliding into place.
   tab.click("Launch the canoes")
   click_night(tab, night)
   wait(4500ms)

@@ -2,10 +2,10 @@
 import ./calendar { Night }
 import ./game
 
-var picked: Night = max(game.reef.rule.rising(0) - 36, 0)
+var picked: Night = opening_night()
 
 // Until someone picks a night, the page shows how by drifting up to the first rising.
-var is_drifting = not Window.matches_media("(prefers-reduced-motion: reduce)")
+var is_drifting = false
 
 // A mouse that's resting on the wall mustn't scrub away from the catch as soon as it's landed.
 var is_celebrating = false
@@ -29,6 +29,16 @@ pub fn pick(wanted: Night) {
 
 pub fn hover(wanted: Night) {
   if not (@is_celebrating and game.stage == :landed) { pick(wanted) }
+}
+
+// This is a little over a moon before the first rising.
+fn opening_night() -> Night { max(game.reef.rule.rising(0) - 36, 0) }
+
+task arrive {
+  restart on game.reef
+
+  @picked = opening_night()
+  @is_drifting = not Window.matches_media("(prefers-reduced-motion: reduce)")
 }
 
 task celebrate {

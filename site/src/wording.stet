@@ -12,6 +12,11 @@ pub fn verdict(voyage: Voyage, haul: Haul) -> Text {
   }
 }
 
+pub fn final_verdict(voyage: Voyage) -> Text {
+  [winner] = voyage.leaders() else return "All square, at {buckets(voyage.total(:mango))} each"
+  "{does(voyage, winner, "win")}, {buckets(voyage.total(winner))} to {voyage.total(winner.other())}!"
+}
+
 // Such as "You fill" or "Rufus fills".
 fn does(voyage: Voyage, side: Side, verb: Str) -> Text {
   is_you = voyage.rival == :neighbor and side == :mango

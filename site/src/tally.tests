@@ -1,0 +1,42 @@
+import test_tabs { css, role, wait }
+import ./helpers { drawn_tiles, open_voyage, race_to, tile_under }
+
+with test_tabs
+
+test "a whole voyage ends in a tally of its four reefs, and another can begin" {
+  set_time_limit(240s)
+  tab = open_voyage()
+  race_to(tab, 1753)
+  tab.click("Sail on to Plum Shoals")
+  race_to(tab, 1792)
+  tab.click("Sail on to Kettle Bank")
+  race_to(tab, 1523)
+  tab.click("Sail on to Far Indigo")
+  race_to(tab, 1643)
+  tab.click("See the final tally")
+  expect tab.is_visible("You win, 11 buckets to 1!")
+  expect tab.texts(css("th")) == ["Reef", "They rose", "You", "Rufus"]
+  expect tab.texts(css("td:nth-child(2)")) == ["21 October", "28 November", "13 June", "8 July"]
+  expect tab.texts(css("td:nth-child(3)"))
+    == ["5 (spot on)", "4 (1 night late)", "0 (100 nights early)", "2 (5 nights early)"]
+  expect tab.texts(css("td:nth-child(4)")).map(cell => cell.first_bytes(1)) == ["0", "0", "1", "0"]
+
+  tab.click("Sail again")
+  expect tab.count(role(:dialog)) == 0 and tab.is_visible("Reef 1 of 4")
+  expect tab.texts(css(".total")) == ["0 buckets", "0 buckets"]
+}
+
+test "the next reef starts afresh, even after a double click, and there Rufus catches on" {
+  set_time_limit(120s)
+  tab = open_voyage()
+  race_to(tab, 1753)
+  tab.double_click("Sail on to Plum Shoals")
+  wait(2s)
+  expect tab.is_visible("39.0 nights a row") and tab.is_visible("15 seconds to park")
+  expect tile_under(tab, drawn_tiles(tab), ".rising:nth-child(1)") == 318
+  expect tab.count(css(".canoe")) == 0 and tab.count(css(".rising")) == 4
+  expect tab.is_visible("is bluffing")
+  wait(30s)
+  expect tab.is_visible("is getting warm")
+  expect tab.texts(css(".caption strong")) == ["15 November, year 1"]
+}
