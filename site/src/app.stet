@@ -6,6 +6,7 @@ import ./keys
 import ./lagoon { Lagoon }
 import ./logbook { Logbook }
 import ./scoreboard { Scoreboard }
+import ./toolbar { Toolbar }
 import ./wall { Wall }
 
 view Page() {
@@ -13,6 +14,7 @@ view Page() {
     <header class="lagoon">
       <Lagoon/>
       <h1>"Catch the " <em>"Palolo"</em> " Night"</h1>
+      <Toolbar/>
     </header>
     <div class="shore">
       <section class="workshop">

@@ -16,6 +16,7 @@ h3 { font-size: 1.2rem; line-height: 1.2; }
 p { margin: 0; font-size: 0.9rem; line-height: 1.4; }
 footer { display: flex; align-items: center; gap: 0.5rem; margin-top: auto; padding-top: 0.3rem; }
 footer > button:first-child { flex: 1; }
+.turn { padding: 0.05em 0.5em; border-radius: 1em; background: var(--paint); }
 small { color: var(--faded-ink); font-size: 0.75rem; }
 
 @media (max-width: 860px) {

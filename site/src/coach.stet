@@ -23,8 +23,6 @@ pub view Coach() {
 }
 
 view Studying() {
-  live season = game.reef.season()
-
   fn launch() {
     game.launch()
     Window.focus("wall")
@@ -33,10 +31,8 @@ view Studying() {
   if folding.is_lined_up {
     <h3>"They line up!"</h3>
     <p>
-      "Each row is now one moon. Follow the plumb line down to the blank tile between "
-      <strong>{day_name(@season.least)}</strong>
-      " and "
-      <strong>{day_name(@season.most)}</strong> "."
+      "Each row is now one moon. " <Season/>
+      " Follow the plumb line down to the one blank tile that fits."
     </p>
   } else if game.leg != :home {
     <h3>"A stranger moon"</h3>
@@ -59,10 +55,22 @@ view Studying() {
 }
 
 view Racing() {
-  live is_beached = game.round.canoes.at(:mango) is none
+  live is_beached = game.round.canoes.at(steering.turn) is none
 
-  <h3>"Park your canoe!"</h3>
-  <p>"Tap one of next year's blank tiles, or use the arrow keys. A tile holds only one canoe."</p>
+  if game.current.rival == :neighbor {
+    <h3>"Park your canoe!"</h3>
+    <p>
+      "Tap one of next year's blank tiles, or use the arrow keys. A tile holds only one canoe. "
+      <Season/>
+    </p>
+  } else {
+    <h3>"Park your canoes!"</h3>
+    <p>
+      "A tap moves "
+      <strong class="turn side-{steering.turn.name}">{game.current.name(steering.turn)}</strong>
+      ". Or race: W A S D for Mango, arrows for Taro. " <Season/>
+    </p>
+  }
   <footer>
     <button
       class="primary"
@@ -75,7 +83,7 @@ view Racing() {
       class="icon"
       aria-label="A night earlier"
       disabled={@is_beached}
-      on.click={steering.paddle(:mango, :left)}
+      on.click={steering.paddle(steering.turn, :left)}
     >
       <Icon name={icons.arrow_left}/>
     </button>
@@ -83,11 +91,21 @@ view Racing() {
       class="icon"
       aria-label="A night later"
       disabled={@is_beached}
-      on.click={steering.paddle(:mango, :right)}
+      on.click={steering.paddle(steering.turn, :right)}
     >
       <Icon name={icons.arrow_right}/>
     </button>
   </footer>
+}
+
+view Season() {
+  live season = game.reef.season()
+
+  "They've always risen between "
+  <strong>{day_name(@season.least)}</strong>
+  " and "
+  <strong>{day_name(@season.most)}</strong>
+  "."
 }
 
 view Landed(haul: Haul) {

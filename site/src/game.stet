@@ -6,11 +6,15 @@ import ./voyage { Rival, Voyage }
 
 pub var current = Voyage(linked_number() else random_number(), :neighbor)
 
+// The clock stops while a dialog covers the wall.
+var is_paused = false
+
 pub live round = @current.round
 pub live reef = @round.reef
 pub live leg = @current.leg
 pub live stage = @round.stage
 pub live is_racing = @stage is :racing(_)
+pub live has_begun = @leg != :home or @stage != :studying
 
 fn linked_number() -> Int? { (try router.query("voyage")).to_int() }
 
@@ -24,10 +28,15 @@ pub fn drop_anchors() { @current.drop_anchors() }
 
 pub fn sail_on() { @current.sail_on() }
 
-pub fn start_over(rival: Rival) { @current = Voyage(random_number(), rival) }
+// Reefs that haven't been raced on are kept, since they may have come from a link.
+pub fn start_over(rival: Rival) {
+  @current = Voyage(if @has_begun { random_number() } else { @current.number }, rival)
+}
+
+pub fn set_paused(should_pause: Bool) { @is_paused = should_pause }
 
 task count_seconds {
-  run while @stage == :studying or @is_racing
+  run while (@stage == :studying or @is_racing) and not @is_paused
   restart on @is_racing
 
   loop {

@@ -32,10 +32,10 @@ const excuses = [
 ]
 
 table while_studying(hunch: Hunch) -> Str? {
-  :lost => none
+  :lost    => none
   :curious => "I'm not looking at your wall. I'm looking near it."
-  :warm => "Ooh, stripes. Do go on dawdling."
-  :sure => "Oh, I see it now. You'd better paddle fast."
+  :warm    => "Ooh, stripes. Do go on dawdling."
+  :sure    => "Oh, I see it now. You'd better paddle fast."
 }
 
 pub fn remark(voyage: Voyage, is_lined_up: Bool) -> Text {
@@ -46,7 +46,11 @@ pub fn remark(voyage: Voyage, is_lined_up: Bool) -> Text {
     }
     :racing(_) if voyage.round.canoes.at(:taro) is none => "Make way! Genius paddling through."
     :racing(_) => one_of(parked, voyage)
-    :sweeping | :landed => if voyage.haul() is some(haul) { on_landing(voyage, haul) } else { "Any night now. Any night…" }
+    :sweeping | :landed => if voyage.haul() is some(haul) {
+      on_landing(voyage, haul)
+    } else {
+      "Any night now. Any night…"
+    }
   }
 }
 

@@ -7,7 +7,10 @@ import ./steering { Direction }
 
 var listener = shortcuts.Listener()
 
-live commands = strokes(:mango, ["left", "right", "up", "down"])
+live arrow_side: Side = if game.current.rival == :friend { :taro } else { :mango }
+
+live commands =
+  strokes(:mango, ["a", "d", "w", "s"]) + strokes(@arrow_side, ["left", "right", "up", "down"])
 
 fn strokes(side: Side, keys: [Keys]) -> List<Command<(Side, Direction)>> {
   Direction.all.map(direction => {

@@ -5,6 +5,7 @@ import ./game
 import ./scoring { Side }
 import ./scrubbing
 import ./shapes
+import ./steering
 
 // The line stops short of next year, since following it down is the player's job.
 pub view PlumbLine() {
@@ -48,6 +49,7 @@ pub view Cursor() {
   live frame = "M0 0{shapes.slab(@tile.width + 2.0, @tile.height + 2.0)}"
   live x = @tile.middle().0
   live tag_x = @x.clamp(48.0, max(folding.layout.right_edge() - 48.0, 48.0)) - @x
+  live is_taken = game.is_racing and steering.refused == scrubbing.night
   live tag_y = if @tile.y < 45.0 { 38 } else { -38 }
 
   <g class="cursor" transform="translate({@x} {@tile.middle().1})">
@@ -55,7 +57,9 @@ pub view Cursor() {
     <path class="inner" d={@frame}/>
     <g transform="translate({@tag_x} {@tag_y})">
       <rect x="-44" y="-10" width="88" height="20" rx="10"/>
-      <text>{calendar.date(scrubbing.night)}</text>
+      <text>
+        if @is_taken { "That's taken!" } else { {calendar.date(scrubbing.night)} }
+      </text>
     </g>
   </g>
 }

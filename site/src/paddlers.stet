@@ -15,7 +15,10 @@ pub view Outrigger(side: Side) {
         <g transform="translate(-56 -36) scale(1.05)"><Portrait side={side}/></g>
       </g>
       for place in 0..most_buckets { <Bucket place={place} is_full={place < @caught}/> }
-      <path class="hull" d="M-108 -22q14 14 44 14h128q30 0 44 -14q-10 36 -58 36h-100q-48 0 -58 -36z"/>
+      <path
+        class="hull"
+        d="M-108 -22q14 14 44 14h128q30 0 44 -14q-10 36 -58 36h-100q-48 0 -58 -36z"
+      />
       <path class="carving" d="M-70 6{"l7 -7l7 7".repeat(10)}"/>
       <path class="timber" d="M-26 -7q-8 12 -8 32M40 -7q8 12 8 32M-54 26h122M-66 -24l-22 50"/>
     </g>
@@ -27,7 +30,11 @@ view Bucket(place: Int, is_full: Bool) {
     if is_full {
       <g class="catch" style.animation-delay="{0.3 + F64(place) * 0.22}s">
         for worm in 0..4 {
-          <path class={if worm % 2 == 0 { "mint" } else { "coral" }} transform="translate({worm * 4 - 6} -13) rotate({worm * 12 - 108})" d="M0 0{squiggle(20.0)}"/>
+          <path
+            class={if worm % 2 == 0 { "mint" } else { "coral" }}
+            transform="translate({worm * 4 - 6} -13) rotate({worm * 12 - 108})"
+            d="M0 0{squiggle(20.0)}"
+          />
         }
       </g>
     }

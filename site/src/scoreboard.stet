@@ -38,5 +38,11 @@ fn whereabouts(side: Side) -> Text {
   if game.current.haul() is some(haul) { return wording.miss(haul, side) }
   if game.round.canoes.at(side) is some(night) { return "parked on {date(night)}" }
   if game.is_racing { return "paddling out" }
-  if game.current.is_steered_by_hand(side) { "on the beach" } else { game.current.hunch().title }
+  if game.stage != :studying { return "on the beach" }
+  match (game.current.rival, side) {
+    (:neighbor, :mango) => "on the beach"
+    (:neighbor, :taro) => game.current.hunch().title
+    (:friend, :mango) => "paddles with W A S D"
+    (:friend, :taro) => "paddles with the arrows"
+  }
 }

@@ -13,15 +13,42 @@ const fingertip = 12.0
 // The canoe that each pointer is towing, by the pointer's id.
 var tows = Map<Int, Side>()
 
+// The canoe that was last put somewhere by a pointer.
+var last_towed = Side.mango
+
+// The latest tile that a canoe was refused, until the pointer moves off it.
+pub var refused: Night? = none
+
+// Whose canoe a tap moves. Friends may be sharing a mouse, so it goes to whoever hasn't parked yet,
+// and they take turns from reef to reef at going first.
+pub live turn: Side = match Side.all.filter(side => game.round.canoes.at(side) is none) {
+  _ if game.current.rival == :neighbor => :mango
+  [] => @last_towed
+  [beached] => beached
+  else => Side.all[Int(game.leg) % 2]
+}
+
 pub fn press(event: PointerEvent) {
-  if game.is_racing and event.button == 0 { @tows[event.id] = :mango }
+  if game.is_racing and event.button == 0 {
+    @last_towed = canoe_to_pick_up(night_under(event)) else @turn
+    @tows[event.id] = @last_towed
+  }
+
   point(event)
+}
+
+fn canoe_to_pick_up(night: Night?) -> Side? {
+  if not game.round.are_both_parked() { return none }
+  Side.all.first_where(
+    side => game.current.is_steered_by_hand(side) and game.round.canoes.at(side) == night
+  )
 }
 
 pub fn point(event: PointerEvent) {
   night = night_under(event) else return
   scrubbing.hover(night)
-  if @tows.get(event.id) is some(side) { park(side, night) }
+  if @refused != night { @refused = none }
+  if game.is_racing and @tows.get(event.id) is some(side) { park(side, night) }
 }
 
 pub fn release(event: PointerEvent) { _ = @tows.swap_remove(event.id) }
@@ -38,6 +65,7 @@ pub fn paddle(side: Side, direction: Direction) {
 fn park(side: Side, wanted: Int) {
   night = NextYearNight.of(wanted) else return
   game.park(side, night)
+  @refused = if game.round.canoes.at(side) == night { none } else { night }
   scrubbing.pick(night)
 }
 

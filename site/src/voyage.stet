@@ -54,7 +54,9 @@ pub fn Voyage.hauls(self) -> List<Haul> {
 pub fn Voyage.total(self, side: Side) -> Int { @hauls().sum(haul => haul.buckets(side)) }
 
 // Both paddlers lead if they're level.
-pub fn Voyage.leaders(self) -> List<Side> { Side.all.filter(side => @total(side) >= @total(side.other())) }
+pub fn Voyage.leaders(self) -> List<Side> {
+  Side.all.filter(side => @total(side) >= @total(side.other()))
+}
 
 pub fn Voyage.next_leg(self) -> Leg? { Leg.all.get(Int(@leg) + 1) }
 

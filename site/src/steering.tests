@@ -1,0 +1,77 @@
+import test_tabs { BrowserTab, css, role, wait }
+import ./helpers { click_night, drawn_tiles, open_voyage, point_at_night, wait_for_catch }
+
+with test_tabs
+
+fn race_a_friend() -> BrowserTab {
+  tab = open_voyage()
+  tab.click("Play a friend")
+  tab.click("Launch the canoes")
+  tab
+}
+
+fn berths(tab: BrowserTab) -> List<Text> {
+  tab.texts(css(".whereabouts")).map(text => text.replace("parked on ", ""))
+}
+
+test "friends share a mouse, tie, and swap who taps first at the next reef" {
+  set_time_limit(120s)
+  tab = race_a_friend()
+  click_night(tab, 1752)
+  expect tab.is_disabled("Drop anchors") and tab.texts(css(".turn")) == ["Taro"]
+  click_night(tab, 1754)
+  tab.click("Drop anchors")
+  wait_for_catch(tab)
+  expect tab.is_visible("A dead heat: 4 buckets each")
+  tab.click("Sail on to Plum Shoals")
+  wait(2s)
+  tab.click("Launch the canoes")
+  click_night(tab, 1460)
+  expect berths(tab) == ["paddling out", "1 January"]
+}
+
+test "a tap on a friend's canoe can't take its tile, and picks it up once both have parked" {
+  tab = race_a_friend()
+  click_night(tab, 1753)
+  click_night(tab, 1753)
+  expect berths(tab) == ["21 October", "paddling out"]
+  expect tab.texts(css(".cursor text")) == ["That's taken!"]
+  click_night(tab, 1754)
+  point_at_night(tab, 1753)
+  tab.pointer_down()
+  point_at_night(tab, 1750)
+  expect berths(tab) == ["18 October", "22 October"]
+}
+
+test "two fingers tow two canoes at once, until the touch is interrupted" {
+  tab = race_a_friend()
+  tiles = drawn_tiles(tab)
+  tab.finger_down(css(".wall"), tiles[1700].x, tiles[1700].y, finger: 1)
+  tab.finger_down(css(".wall"), tiles[1610].x, tiles[1610].y, finger: 2)
+  tab.finger_move(css(".wall"), tiles[1753].x, tiles[1753].y, finger: 1)
+  tab.finger_move(css(".wall"), tiles[1611].x, tiles[1611].y, finger: 2)
+  tab.cancel_touch()
+  point_at_night(tab, 1500)
+  expect berths(tab) == ["21 October", "1 June"]
+}
+
+test "friends have their own keys, and one canoe hops over the other" {
+  tab = race_a_friend()
+  tab.press("d")
+  tab.press("right")
+  expect berths(tab) == ["3 July", "4 July"]
+  for key in ["d", "s", "up"] { tab.press(key) }
+  expect berths(tab) == ["14 August", "25 May"]
+}
+
+test "changing rivals in the middle of a race asks first, and stops the clock meanwhile" {
+  tab = race_a_friend()
+  tab.click("Play Rufus")
+  wait(30s)
+  tab.click("Keep playing")
+  wait(2500ms)
+  expect tab.texts(role(:timer)) == ["18"]
+  tab.click("Play Rufus")
+  tab.click("Start over")
+  expect tab.texts(css(".score strong")) == ["You", "Rufus"] and tab.is_visible("Launch the canoes")
+}

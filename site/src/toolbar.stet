@@ -1,0 +1,38 @@
+// The buttons in the lagoon's sky.
+import icons { Icon }
+import widgets/dialog
+import ./game
+import ./voyage { Rival }
+
+pub view Toolbar() {
+  <nav aria-label="Game">
+    if game.current.rival == :neighbor {
+      <button aria-label="Play a friend" on.click={challenge(:friend)}>
+        <Icon name={icons.users}/><span>"Play a friend"</span>
+      </button>
+    } else {
+      <button aria-label="Play Rufus" on.click={challenge(:neighbor)}>
+        <Icon name={icons.bird}/><span>"Play Rufus"</span>
+      </button>
+    }
+  </nav>
+  <dialog.ConfirmDialog/>
+}
+
+action challenge(rival: Rival) {
+  skip if running
+
+  if game.has_begun {
+    game.set_paused(true)
+    is_sure = await dialog.confirm(
+      "Start a new voyage?",
+      detail: "The buckets from this one go back in the sea.",
+      accept: "Start over",
+      decline: "Keep playing",
+    )
+    game.set_paused(false)
+    if not is_sure { return }
+  }
+
+  game.start_over(rival)
+}
