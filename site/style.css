@@ -60,5 +60,5 @@ aside { display: flex; flex-direction: column; gap: 0.8rem; padding-top: 0.3rem;
   .lagoon { --margin: 0.7rem; height: 11rem; }
   h1 { top: 0.6rem; width: 6.4em; font-size: 1.15rem; }
   .shore { grid-template-columns: minmax(0, 1fr); align-content: start; gap: 0.8rem; padding-inline: 0.5rem; }
-  .workshop { height: max(24rem, 100svh - 20rem); }
+  .workshop { height: max(21.5rem, 100svh - 22.5rem); }
 }

@@ -18,7 +18,7 @@ pub fn drag_edge(tab: BrowserTab, nights: F64) {
   start = tab.bounding_box(css(".handle")).x + 5.0 - wall.x
   tab.point_at(css(".handle"), 5.0, 50.0)
   tab.pointer_down()
-  tab.point_at(css(".wall"), start + nights * (wall.width - 36.0) / 43.0, 50.0)
+  tab.point_at(css(".wall"), start + nights * (wall.width - 44.0) / 43.0, 50.0)
   wait(2s)
 }
 

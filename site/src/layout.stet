@@ -10,7 +10,7 @@ const past_share = 0.69
 pub const gutter = 20.0
 
 // The room that's kept for the handle on the widest wall.
-const handle_width = 16.0
+const handle_width = 24.0
 
 pub data Layout { fold: Fold, width: F64, height: F64 }
 

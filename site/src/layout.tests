@@ -1,5 +1,5 @@
 // This makes the tiles 20 pixels wide, after a gutter of 20.
-const sample = Layout { fold: 29_500, width: 896.0, height: 1000.0 }
+const sample = Layout { fold: 29_500, width: 904.0, height: 1000.0 }
 
 test "the past's 49 rows and next year's 13 fill the wall" {
   expect sample.tile(30).x == 30.0 and sample.tile(30).y.is_near(690.0 / 49.0, 0.001)

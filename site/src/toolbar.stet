@@ -2,9 +2,17 @@
 import icons { Icon }
 import widgets/dialog
 import ./game
+import ./help { Help }
 import ./voyage { Rival }
 
 pub view Toolbar() {
+  var shows_help = false
+
+  fn show_help(should_show: Bool) {
+    @shows_help = should_show
+    game.set_paused(should_show)
+  }
+
   <nav aria-label="Game">
     if game.current.rival == :neighbor {
       <button aria-label="Play a friend" on.click={challenge(:friend)}>
@@ -15,7 +23,9 @@ pub view Toolbar() {
         <Icon name={icons.bird}/><span>"Play Rufus"</span>
       </button>
     }
+    <button class="icon" aria-label="How to play" on.click={show_help(true)}>"?"</button>
   </nav>
+  if @shows_help { <Help on.close={show_help(false)}/> }
   <dialog.ConfirmDialog/>
 }
 

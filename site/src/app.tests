@@ -1,0 +1,38 @@
+import test_tabs { css, open_tab, role, wait }
+import ./helpers { drag_edge, open_voyage }
+
+with test_tabs
+
+test "the help stops the clock, and links to this voyage" {
+  tab = open_voyage()
+  tab.click("Launch the canoes")
+  tab.click("How to play")
+  expect tab.attribute(role(:link), "href") == "?voyage=7"
+  wait(30s)
+  tab.press("escape")
+  wait(1500ms)
+  expect tab.texts(role(:timer)) == ["19"]
+}
+
+test "a link with an odd voyage number still opens a reef" {
+  for number in ["worms", "-9223372036854775808", "99999999999999999999"] {
+    tab = open_tab("/?voyage={number}")
+    expect tab.count(css(".rising")) == 4 and tab.count(css(".remark")) == 1
+    tab.close()
+  }
+}
+
+test "the page fits a phone, even at the widest fold" {
+  tab = open_voyage()
+  tab.resize(360, 740)
+  wait(1s)
+  drag_edge(tab, 3.0)
+  expect tab.is_visible("42.0 nights a row") and not tab.overflows_horizontally(css("html"))
+  button = tab.bounding_box("Launch the canoes")
+  expect button.y + button.height < 740.0
+}
+
+test "random clicks and keys break nothing" {
+  set_time_limit(240s)
+  open_voyage().run_random_steps(60)
+}

@@ -1,0 +1,36 @@
+// How to play.
+import widgets/dialog
+import ./game
+
+pub view Help(on.close) {
+  <dialog.Dialog class="help" aria-label="How to play" on.close={on.close()}>
+    <h2 tabindex="-1" autofocus>"How to catch the palolo"</h2>
+    <p>
+      "Palolo are sea worms that swarm up out of South Pacific reefs when the moon and the season "
+      "are right. These reefs are invented. Each keeps to one rule, and its worms rise once a year."
+    </p>
+    <ol>
+      <li><strong>"Scrub."</strong> " Each tile is a night. Point at one to see it in the lagoon."</li>
+      <li>
+        <strong>"Refold."</strong>
+        " Drag the brass edge. When a row is as long as the moon's month, the risings line up."
+      </li>
+      <li>
+        <strong>"Predict."</strong>
+        " Just one blank tile is both under the plumb line and between the earliest and latest "
+        "dates of the past risings."
+      </li>
+      <li><strong>"Park."</strong> " Launch the canoes, and get to that tile before your rival does."</li>
+    </ol>
+    <p>
+      "The nearer canoe fills 5 buckets on the very night, 4 if it's a night off, 3 within three "
+      "nights, 2 within a week, and otherwise 1. If they're equally near, both fill up. Whoever "
+      "has more after four reefs wins."
+    </p>
+    <p>
+      "To give someone else these same reefs, send them the link to "
+      <a href="?voyage={game.current.number}" target="_blank">"voyage {game.current.number}"</a> "."
+    </p>
+    <footer><button class="primary" on.click={on.close()}>"To the reef"</button></footer>
+  </dialog.Dialog>
+}
