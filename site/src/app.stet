@@ -6,11 +6,17 @@ import ./keys
 import ./lagoon { Lagoon }
 import ./logbook { Logbook }
 import ./scoreboard { Scoreboard }
+import ./sound
 import ./toolbar { Toolbar }
 import ./wall { Wall }
 
 view Page() {
-  <main class="light" on.keydown={keys.press(event)}>
+  <main
+    class="light"
+    on.pointerdown={sound.wake()}
+    on.keyup={sound.wake()}
+    on.keydown={keys.press(event)}
+  >
     <header class="lagoon">
       <Lagoon/>
       <h1>"Catch the " <em>"Palolo"</em> " Night"</h1>

@@ -32,6 +32,14 @@ test "the page fits a phone, even at the widest fold" {
   expect button.y + button.height < 740.0
 }
 
+test "the sound stays muted after a reload" {
+  tab = open_voyage()
+  expect tab.attribute("Mute", "aria-pressed") == "false"
+  tab.click("Mute")
+  tab.reload()
+  expect tab.attribute("Mute", "aria-pressed") == "true"
+}
+
 test "random clicks and keys break nothing" {
   set_time_limit(240s)
   open_voyage().run_random_steps(60)

@@ -3,6 +3,7 @@ import icons { Icon }
 import widgets/dialog
 import ./game
 import ./help { Help }
+import ./sound
 import ./voyage { Rival }
 
 pub view Toolbar() {
@@ -23,6 +24,9 @@ pub view Toolbar() {
         <Icon name={icons.bird}/><span>"Play Rufus"</span>
       </button>
     }
+    <button class="icon" aria-label="Mute" aria-pressed={sound.is_muted} on.click={sound.toggle()}>
+      <Icon name={if sound.is_muted { icons.volume_x } else { icons.volume_2 }}/>
+    </button>
     <button class="icon" aria-label="How to play" on.click={show_help(true)}>"?"</button>
   </nav>
   if @shows_help { <Help on.close={show_help(false)}/> }
