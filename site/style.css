@@ -50,7 +50,16 @@ h1 em { color: var(--mint); }
 .workshop h2 { font-size: 1.25rem; line-height: 1; }
 .workshop h2 small { color: var(--faded-ink); font: 500 0.8rem var(--font-sans); white-space: nowrap; }
 
+.shore button:not(.primary, .plain) { border: 1px solid #b3a381; background: var(--enamel); color: var(--ink); }
+.shore button:not(.primary, .plain):enabled:hover { background: #f8e9c4; }
+
+dialog { background: var(--enamel); color: var(--ink); }
+
 aside { display: flex; flex-direction: column; gap: 0.8rem; padding-top: 0.3rem; }
+
+@media (min-width: 861px) and (max-height: 740px) {
+  :root { font-size: 87.5%; }
+}
 
 @media (prefers-reduced-motion: reduce) {
   * { animation: none !important; transition: none !important; }

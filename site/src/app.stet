@@ -32,8 +32,8 @@ view Page() {
       </section>
       <aside>
         <Coach/>
-        <Logbook/>
         <Scoreboard/>
+        <Logbook/>
       </aside>
     </div>
   </main>

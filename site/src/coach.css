@@ -3,7 +3,7 @@
   display: flex;
   flex-direction: column;
   gap: 0.35rem;
-  min-height: 12.2rem;
+  min-height: 12.8rem;
   padding: 1rem 1.1rem;
   border-radius: 0.9rem;
   background: var(--enamel);
@@ -13,9 +13,10 @@
 }
 
 h3 { font-size: 1.2rem; line-height: 1.2; }
-p { margin: 0; font-size: 0.9rem; line-height: 1.4; }
+p { margin: 0; font-size: 0.92rem; line-height: 1.4; }
 footer { display: flex; align-items: center; gap: 0.5rem; margin-top: auto; padding-top: 0.3rem; }
 footer > button:first-child { flex: 1; }
+strong { white-space: nowrap; }
 .turn { padding: 0.05em 0.5em; border-radius: 1em; background: var(--paint); }
 small { color: var(--faded-ink); font-size: 0.75rem; }
 

@@ -68,7 +68,7 @@ view Racing() {
     <p>
       "A tap moves "
       <strong class="turn side-{steering.turn.name}">{game.current.name(steering.turn)}</strong>
-      ". Or race: W A S D for Mango, arrows for Taro. " <Season/>
+      ". Or use W A S D for Mango, and the arrows for Taro. " <Season/>
     </p>
   }
   <footer>
@@ -101,7 +101,7 @@ view Racing() {
 view Season() {
   live season = game.reef.season()
 
-  "They've always risen between "
+  "Past risings fell between "
   <strong>{day_name(@season.least)}</strong>
   " and "
   <strong>{day_name(@season.most)}</strong>

@@ -32,6 +32,13 @@
 .clock { top: 60%; width: 46px; height: 46px; border-color: #fff; background: var(--ink); color: #fff; font-size: 1.4rem; font-weight: 700; }
 .clock.urgent { background: #c22f22; scale: 1.15; }
 
+.beckoning { animation: beckon 2s ease-in-out infinite; }
+
+@keyframes beckon {
+  20% { translate: -75% -50%; box-shadow: 0 0 0 10px #f8dc8f80; }
+  45% { translate: -50% -50%; }
+}
+
 .handle:is(:hover, .dragging) ~ .knob { scale: 1.15; }
 .handle:focus-visible ~ .knob { outline: 3px solid var(--ink); outline-offset: 2px; }
 

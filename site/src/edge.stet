@@ -9,6 +9,7 @@ import ./game
 live row_length = "{(F64(folding.chosen) / F64(slivers)).to_fixed(1)} nights a row"
 
 pub view Edge() {
+  var has_been_grabbed = false
   live step_pixels = folding.layout.x_of(fold.step) - folding.layout.x_of(0)
 
   // The arrow keys also paddle a canoe. So the edge keeps them to itself while it has the focus,
@@ -28,7 +29,10 @@ pub view Edge() {
       most={fold.widest}
       step={@step_pixels.round().to_int_clamped(1, 100)}
       aria-valuetext={@row_length}
-      on.grab={folding.grab()}
+      on.grab={
+        @has_been_grabbed = true
+        folding.grab()
+      }
       on.move={folding.drag(value)}
     />
     if game.stage is :racing(seconds_left) {
@@ -36,7 +40,9 @@ pub view Edge() {
         "{seconds_left}"
       </span>
     }
-    <span class="knob"><Icon name={icons.chevrons_left_right}/></span>
+    <span class="knob" class.beckoning={not @has_been_grabbed}>
+      <Icon name={icons.chevrons_left_right}/>
+    </span>
   </div>
 }
 

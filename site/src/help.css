@@ -1,3 +1,3 @@
 .help { width: min(35rem, 100% - 1.5rem); max-width: none; }
-h2 { font-size: 1.5rem; outline: none; }
+h2 { margin-bottom: 1rem; font-size: 1.5rem; outline: none; }
 ol { display: grid; gap: 0.4rem; padding-left: 1.4rem; }

@@ -10,7 +10,9 @@ pub view Help(on.close) {
       "are right. These reefs are invented. Each keeps to one rule, and its worms rise once a year."
     </p>
     <ol>
-      <li><strong>"Scrub."</strong> " Each tile is a night. Point at one to see it in the lagoon."</li>
+      <li>
+        <strong>"Scrub."</strong> " Each tile is a night. Point at one to see it in the lagoon."
+      </li>
       <li>
         <strong>"Refold."</strong>
         " Drag the brass edge. When a row is as long as the moon's month, the risings line up."
@@ -20,7 +22,9 @@ pub view Help(on.close) {
         " Just one blank tile is both under the plumb line and between the earliest and latest "
         "dates of the past risings."
       </li>
-      <li><strong>"Park."</strong> " Launch the canoes, and get to that tile before your rival does."</li>
+      <li>
+        <strong>"Park."</strong> " Launch the canoes, and get to that tile before your rival does."
+      </li>
     </ol>
     <p>
       "The nearer canoe fills 5 buckets on the very night, 4 if it's a night off, 3 within three "

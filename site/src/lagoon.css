@@ -25,10 +25,12 @@ svg { position: absolute; inset: 0; width: 100%; height: 100%; will-change: tran
   bottom: 0.8rem;
   left: var(--margin);
   display: grid;
+  max-width: calc(50% - var(--margin) - 26svh);
+  min-width: 13rem;
   margin: 0;
   padding: 0.3rem 0.7rem;
   border-radius: 0.5rem;
-  background: #071230c4;
+  background: #071230e0;
   color: #c9d8f5;
   font-size: 0.82rem;
 }
@@ -37,6 +39,6 @@ svg { position: absolute; inset: 0; width: 100%; height: 100%; will-change: tran
 .caption.risen span { color: var(--mint); }
 
 @media (max-width: 860px) {
-  .caption { bottom: 0; left: 0; width: 100%; padding: 0.1rem var(--margin); border-radius: 0; font-size: 0.7rem; line-height: 1.25; }
+  .caption { bottom: 0; left: 0; width: 100%; max-width: none; padding: 0.1rem var(--margin); border-radius: 0; font-size: 0.7rem; line-height: 1.25; }
   .caption strong { font-size: 0.9rem; }
 }

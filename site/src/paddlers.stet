@@ -44,16 +44,24 @@ view Bucket(place: Int, is_full: Bool) {
 
 // A head and shoulders, which face right and are about 60 units across.
 pub view Portrait(side: Side) {
-  if game.current.is_steered_by_hand(side) { <Person/> } else { <Rooster/> }
+  if game.current.is_steered_by_hand(side) {
+    <Person has_bun={side == :mango}/>
+  } else {
+    <Rooster/>
+  }
 }
 
-view Person() {
+view Person(has_bun: Bool) {
   <path class="shirt" d="M-19 32q0 -23 19 -23t19 23z"/>
-  <circle cx="-9" cy="-19" r="7" fill="#2b1a17"/>
+  if has_bun { <circle cx="-9" cy="-19" r="7" fill="#2b1a17"/> }
   <circle cy="-3" r="15" fill="#b9784d"/>
   <path d="M-14 4q-6 -24 14 -23q13 0 15 11q-11 1 -17 -4q-2 12 -12 16z" fill="#2b1a17"/>
   <path class="features" d="M2 -4v1.5M10 -4v1.5M2 4q4 3.5 8 0"/>
-  <circle class="flower" cx="-10" cy="-9" r="4" pathLength="5"/>
+  if has_bun {
+    <circle class="flower" cx="-10" cy="-9" r="4" pathLength="5"/>
+  } else {
+    <path d="M-25 -8q4 -5 12 -6q1 -13 13 -13t13 12q8 0 12 4z" fill="#ecc878"/>
+  }
 }
 
 view Rooster() {

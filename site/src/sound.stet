@@ -33,7 +33,9 @@ fn pluck(frequency: F64, delay: F64, length: F64, loudness: F64) {
 
 // The notes are in semitones from the C above middle C, and are `gap` seconds apart.
 fn play(notes: [Int], gap: F64) {
-  for i, note in notes { pluck(523.25 * (F64(note) / 12.0).exp2(), F64(i) * gap, 0.5, 0.09) }
+  for i, note in notes {
+    pluck(523.25 * (F64(note) / 12.0).exp2(), F64(i) * gap, 0.5, 0.09)
+  }
 }
 
 task clatter {
@@ -41,7 +43,7 @@ task clatter {
 
   loop {
     pluck(1700.0 + F64(Random.below(1900)), F64(Random.below(25)) / 1000.0, 0.035, 0.04)
-    
+
     // Waiting for a frame too keeps a hidden tab, whose tiles never settle, from clattering on.
     await sleep(25ms)
     _ = await Window.next_frame()

@@ -3,3 +3,8 @@
 svg { width: 6rem; height: 6rem; border: 5px solid var(--paint); border-radius: 50%; background: #35619c; }
 h2 { margin-top: 0.6rem; font-size: 1.7rem; text-align: center; }
 .farewell { margin-top: 0.3rem; font: italic 1.05rem var(--font-heading); text-align: center; }
+
+@media (max-width: 560px) {
+  .tally { padding: 1rem; }
+  .tally :global(td), .tally :global(th) { padding: 0.4rem 0.25rem; font-size: 0.75rem; white-space: normal; }
+}

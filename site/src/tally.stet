@@ -45,7 +45,7 @@ pub view Tally(on.close) {
     if game.current.rival == :neighbor {
       <p class="farewell">"Rufus: “{gloating.farewell(game.current)}”"</p>
     }
-    <data_table.Table table={@table} label="Buckets at each reef"/>
+    <data_table.Table table={@table} label="Buckets at each reef" cards={false}/>
     <footer>
       <button on.click={on.close()}>"Back to the wall"</button>
       <button class="primary" on.click={game.start_over(game.current.rival)}>"Sail again"</button>

@@ -86,6 +86,7 @@ view Labels() {
     night = first_blank + month.first_day
     if night <= game.round.today { continue }
     tile = folding.layout.tile(night)
-    <text class="month" x={tile.x + 1.5} y={tile.middle().1}>{month.title.first_bytes(3)}</text>
+    x = min(tile.x + 1.5, folding.layout.right_edge() - 19.0)
+    <text class="month" x={x} y={tile.middle().1}>{month.title.first_bytes(3)}</text>
   }
 }
