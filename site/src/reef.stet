@@ -1,11 +1,15 @@
 // A reef is a rule whose past gives enough evidence to find its next rising.
-import ./calendar { Day, NextYearNight, Night, day_of, past_years }
+import ./calendar { Day, NextYearNight, Night, day_of, past_years, slivers }
 import ./fold { Fold, crosses, offset_of }
 import ./moon { LunarMonth }
 import ./rule { Rule }
 
 // The column keeps this far from the wall's edges, which would otherwise split it in two.
-const margin = 2 * calendar.slivers
+const margin = 2 * slivers
+
+// The plumb line keeps this far inside the tile that it points to, so that it can be followed by
+// eye.
+const clearance = slivers / 5
 
 pub type Reef { pub readonly rule: Rule }
   claim is_fair(@rule)
@@ -28,10 +32,14 @@ fn is_fair(rule: Rule) -> Bool {
   month = rule.moon.month
   next = rule.rising(past_years)
   season = past_span(rule, night => day_of(night))
+  offsets = past_span(rule, night => offset_of(night, month))
   margin <= offset_of(next, month) <= month - margin
     and season.least < day_of(next) < season.most
-    and past_span(rule, night => offset_of(night, month)).has(offset_of(next, month))
+    and offsets.has(offset_of(next, month))
+    and clearance <= middle_of_column(offsets) - offset_of(next, month) <= slivers - clearance
 }
+
+fn middle_of_column(offsets: Span) -> Int { (offsets.least + offsets.most + slivers) / 2 }
 
 // Returns none if the rule's past would leave a player guessing.
 pub fn Reef.of(rule: Rule) -> Reef? {
@@ -59,8 +67,10 @@ pub fn Reef.scatter(self, fold: Fold) -> Int {
 pub fn Reef.plumb_line(self) -> Int {
   claim every year in 0..past_years { crosses(result, @rule.rising(year), @month()) }
 
-  offsets = past_span(@rule, night => offset_of(night, @month()))
-  (offsets.least + offsets.most + calendar.slivers) / 2
+  // It never just grazes the next rising's tile.
+  claim every slip in -200..200 { crosses(result + slip, @next_rising(), @month()) }
+
+  middle_of_column(past_span(@rule, night => offset_of(night, @month())))
 }
 
 // A player can always find the answer by eye. Of next year's tiles, exactly one is both under the
@@ -70,7 +80,7 @@ pub proof fn the_past_points_to_one_night(reef: Reef, night: NextYearNight) {
     == reef.rule.rises_on(night)
 
   prove crosses(reef.plumb_line(), reef.next_rising(), reef.month())
-  prove (reef.season().most - reef.season().least) * calendar.slivers < reef.month()
+  prove (reef.season().most - reef.season().least) * slivers < reef.month()
   proof fold.a_line_meets_a_row_once(reef.plumb_line(), night, reef.next_rising(), reef.month())
 }
 
@@ -82,6 +92,6 @@ pub proof fn every_explanation_agrees(reef: Reef, guess: Rule) {
 
   prove guess.rising(0) == reef.rule.rising(0) and guess.age == reef.rule.age
   prove guess.opening <= reef.season().least
-  prove (reef.season().most - guess.opening) * calendar.slivers < reef.month()
+  prove (reef.season().most - guess.opening) * slivers < reef.month()
   proof moon.ages_repeat_monthly(guess.moon, guess.rising(past_years), reef.next_rising())
 }
