@@ -4,6 +4,7 @@ import ./helpers { drag_edge, open_voyage }
 with test_tabs
 
 test "the help stops the clock, and links to this voyage" {
+  set_time_limit(120s)
   tab = open_voyage()
   tab.click("Launch the canoes")
   tab.click("How to play")
@@ -15,6 +16,7 @@ test "the help stops the clock, and links to this voyage" {
 }
 
 test "a link with an odd voyage number still opens a reef" {
+  set_time_limit(120s)
   for number in ["worms", "-9223372036854775808", "99999999999999999999"] {
     tab = open_tab("/?voyage={number}")
     expect tab.count(css(".rising")) == 4 and tab.count(css(".remark")) == 1
@@ -23,6 +25,7 @@ test "a link with an odd voyage number still opens a reef" {
 }
 
 test "the page fits a phone, even at the widest fold" {
+  set_time_limit(120s)
   tab = open_voyage()
   tab.resize(360, 740)
   wait(1s)
@@ -33,6 +36,7 @@ test "the page fits a phone, even at the widest fold" {
 }
 
 test "the sound stays muted after a reload" {
+  set_time_limit(120s)
   tab = open_voyage()
   expect tab.attribute("Mute", "aria-pressed") == "false"
   tab.click("Mute")

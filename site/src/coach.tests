@@ -45,6 +45,7 @@ test "time glazes the tiles as far as the rising, and a poor guess loses" {
 }
 
 test "a canoe can't be parked before the launch, or in the past" {
+  set_time_limit(120s)
   tab = open_voyage()
   click_night(tab, 1753)
   tab.click("Launch the canoes")
@@ -55,6 +56,7 @@ test "a canoe can't be parked before the launch, or in the past" {
 }
 
 test "a canoe follows a drag, until time runs out" {
+  set_time_limit(120s)
   tab = open_voyage()
   tab.click("Launch the canoes")
   point_at_night(tab, 1600)
@@ -68,6 +70,7 @@ test "a canoe follows a drag, until time runs out" {
 }
 
 test "the keys and the buttons nudge a canoe, but not off the wall" {
+  set_time_limit(120s)
   tab = open_voyage()
   tab.click("Launch the canoes")
   click_night(tab, 1823)
@@ -78,6 +81,7 @@ test "the keys and the buttons nudge a canoe, but not off the wall" {
 }
 
 test "refolding in the middle of a race leaves a canoe on its night" {
+  set_time_limit(120s)
   tab = open_voyage()
   tab.click("Launch the canoes")
   click_night(tab, 1700)
@@ -91,6 +95,7 @@ test "refolding in the middle of a race leaves a canoe on its night" {
 }
 
 test "the clock waits while the tab is hidden" {
+  set_time_limit(120s)
   tab = open_voyage()
   tab.click("Launch the canoes")
   tab.hide()

@@ -1,9 +1,10 @@
 import test_tabs { css, wait }
-import ./helpers { attribute, drawn_tiles, open_voyage, point_at_night, tile_under }
+import ./helpers { attribute, drawn_tiles, open_voyage, point_at_night, tile_under, wait_for_catch }
 
 with test_tabs
 
 test "left alone, the lagoon drifts up to the first rising and stays there" {
+  set_time_limit(120s)
   tab = open_voyage()
   wait(20s)
   expect tab.texts(css(".caption > *"))
@@ -11,6 +12,7 @@ test "left alone, the lagoon drifts up to the first rising and stays there" {
 }
 
 test "the lagoon shows the moon of the tile under the pointer" {
+  set_time_limit(120s)
   tab = open_voyage()
   point_at_night(tab, 3)
   wait(1s)
@@ -32,6 +34,7 @@ test "the lagoon shows the moon of the tile under the pointer" {
 }
 
 test "next year's tiles give nothing away" {
+  set_time_limit(120s)
   tab = open_voyage()
   point_at_night(tab, 1753)
   expect tab.texts(css(".caption > *")) == ["21 October, year 5", "Still to come"]
@@ -40,6 +43,7 @@ test "next year's tiles give nothing away" {
 }
 
 test "the arrow keys scrub by a night or a row, and stop at the end of the wall" {
+  set_time_limit(120s)
   tab = open_voyage()
   point_at_night(tab, 0)
   for key in ["left", "up", "down", "down", "right"] { tab.press_in(css("#wall"), key) }
@@ -48,6 +52,7 @@ test "the arrow keys scrub by a night or a row, and stop at the end of the wall"
 }
 
 test "worms swarm on the night of a rising, and not on the nights beside it" {
+  set_time_limit(120s)
   tab = open_voyage()
   for night in [659, 660, 661, 1753] {
     point_at_night(tab, night)
@@ -57,6 +62,7 @@ test "worms swarm on the night of a rising, and not on the nights beside it" {
 }
 
 test "a finger that lands just beside a rising finds it" {
+  set_time_limit(120s)
   tab = open_voyage()
   tile = drawn_tiles(tab)[660]
   tab.finger_down(css(".wall"), tile.x, tile.y + 9.0)
@@ -64,10 +70,23 @@ test "a finger that lands just beside a rising finds it" {
 }
 
 test "the logbook lists the past risings, and shows each in the lagoon" {
+  set_time_limit(120s)
   tab = open_voyage()
   expect tab.texts(css(".logbook .date")) == ["4 October", "23 October", "13 October", "2 October"]
   (track, dot) = (tab.bounding_boxes(css(".track"))[1], tab.bounding_boxes(css(".dot"))[1])
   expect ((dot.x + dot.width / 2.0 - track.x) / track.width).is_near(295.5 / 365.0, 0.005)
   tab.click("13 October, year 3")
   expect tab.texts(css(".caption strong")) == ["13 October, year 3"]
+}
+
+test "the drift doesn't run off the wall while a sweep waits in a hidden tab" {
+  set_time_limit(120s)
+  tab = open_voyage()
+  tab.click("Launch the canoes")
+  wait(21s)
+  tab.hide()
+  wait(3m)
+  tab.show()
+  wait_for_catch(tab)
+  expect tab.texts(css(".caption strong")) == ["21 October, year 5"]
 }

@@ -51,7 +51,7 @@ task celebrate {
 }
 
 task drift {
-  run while @is_drifting and not @has_risen
+  run while @is_drifting and @picked < game.reef.rule.rising(0)
 
   loop {
     await sleep(110ms)

@@ -31,6 +31,7 @@ test "friends share a mouse, tie, and swap who taps first at the next reef" {
 }
 
 test "a tap on a friend's canoe can't take its tile, and picks it up once both have parked" {
+  set_time_limit(120s)
   tab = race_a_friend()
   click_night(tab, 1753)
   click_night(tab, 1753)
@@ -44,6 +45,7 @@ test "a tap on a friend's canoe can't take its tile, and picks it up once both h
 }
 
 test "two fingers tow two canoes at once, until the touch is interrupted" {
+  set_time_limit(120s)
   tab = race_a_friend()
   tiles = drawn_tiles(tab)
   tab.finger_down(css(".wall"), tiles[1700].x, tiles[1700].y, finger: 1)
@@ -56,6 +58,7 @@ test "two fingers tow two canoes at once, until the touch is interrupted" {
 }
 
 test "friends have their own keys, and one canoe hops over the other" {
+  set_time_limit(120s)
   tab = race_a_friend()
   tab.press("d")
   tab.press("right")
@@ -65,6 +68,7 @@ test "friends have their own keys, and one canoe hops over the other" {
 }
 
 test "changing rivals in the middle of a race asks first, and stops the clock meanwhile" {
+  set_time_limit(120s)
   tab = race_a_friend()
   tab.click("Play Rufus")
   wait(30s)

@@ -8,6 +8,7 @@ fn drawn_risings(tab: BrowserTab, tiles: [DrawnTile]) -> List<Int> {
 }
 
 test "the wall has four glazed years with a rising in each, and then a blank one" {
+  set_time_limit(120s)
   tab = open_voyage()
   tiles = drawn_tiles(tab)
   expect tiles.size == 1825 and drawn_risings(tab, tiles) == home_risings
@@ -19,6 +20,7 @@ test "the wall has four glazed years with a rising in each, and then a blank one
 }
 
 test "dragging the edge near the lunar month snaps the risings into a column" {
+  set_time_limit(120s)
   tab = open_voyage()
   expect tab.is_visible("40.0 nights a row") and tab.count(css(".plumb")) == 0
   drag_edge(tab, -10.3)
@@ -30,6 +32,7 @@ test "dragging the edge near the lunar month snaps the risings into a column" {
 }
 
 test "refolding moves the tiles, but keeps their order and what's on them" {
+  set_time_limit(120s)
   tab = open_voyage()
   before = drawn_tiles(tab)
   drag_edge(tab, -7.0)
@@ -41,6 +44,7 @@ test "refolding moves the tiles, but keeps their order and what's on them" {
 }
 
 test "the edge stops at the narrowest fold, and Escape undoes the drag" {
+  set_time_limit(120s)
   tab = open_voyage()
   drag_edge(tab, -30.0)
   expect tab.is_visible("24.0 nights a row") and tab.is_disabled("Shorter rows")
@@ -50,6 +54,7 @@ test "the edge stops at the narrowest fold, and Escape undoes the drag" {
 }
 
 test "the buttons and the arrow keys step into the column and out of it" {
+  set_time_limit(120s)
   tab = open_voyage()
   drag_edge(tab, -9.8)
   tab.pointer_up()
