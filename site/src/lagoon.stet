@@ -56,9 +56,12 @@ view Gradients() {
 
 // The stars wheel round once a year.
 view Stars() {
+  live faint = star_field(1, 1500)
+  live bright = star_field(3, 380)
+
   <g class="stars" transform="rotate({F64(day_of(scrubbing.night)) * 360.0 / 365.0} 0 300)">
-    <path d={star_field(1, 1500)} stroke-width="1.2" opacity="0.55"/>
-    <path d={star_field(3, 380)} stroke-width="2.3"/>
+    <path d={@faint} stroke-width="1.2" opacity="0.55"/>
+    <path d={@bright} stroke-width="2.3"/>
   </g>
 }
 
