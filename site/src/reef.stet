@@ -1,7 +1,7 @@
 // A reef is a rule whose past gives enough evidence to find its next rising.
 import ./calendar { Day, NextYearNight, Night, day_of, past_years, slivers }
 import ./fold { Fold, crosses, offset_of }
-import ./moon { LunarMonth }
+import ./moon { LunarMonth, Moon }
 import ./rule { Rule }
 
 // The column keeps this far from the wall's edges, which would otherwise split it in two.
@@ -70,7 +70,22 @@ pub fn Reef.plumb_line(self) -> Int {
   // It never just grazes the next rising's tile.
   claim every slip in -200..200 { crosses(result + slip, @next_rising(), @month()) }
 
+  prove every year in 0..past_years {
+    (offset_of(@rule.rising(year), @month()) - offset_of(@next_rising(), @month())).abs() < slivers
+  } by {
+    like_moons_line_up(@rule.moon, @rule.rising(year), @next_rising())
+  }
+
   middle_of_column(past_span(@rule, night => offset_of(night, @month())))
+}
+
+// On a wall that's folded at the lunar month, moons of one age are less than a tile apart.
+proof fn like_moons_line_up(sky: Moon, a: Night, b: Night) {
+  require sky.age(a) == sky.age(b) and margin <= offset_of(b, sky.month) <= sky.month - margin
+  claim (offset_of(a, sky.month) - offset_of(b, sky.month)).abs() < slivers
+
+  prove sky.phase(a) == (offset_of(a, sky.month) + sky.head_start) % sky.month
+  prove sky.phase(b) == (offset_of(b, sky.month) + sky.head_start) % sky.month
 }
 
 // A player can always find the answer by eye. Of next year's tiles, exactly one is both under the

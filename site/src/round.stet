@@ -26,6 +26,9 @@ pub data Sighting { age: Int, turn: F64, light: F64, shape: Text, has_risen: Boo
 
 pub fn Round.sighting(self, night: Night) -> Sighting? {
   claim (result is none) == (night > @today)
+  claim if result is some(seen) {
+    seen.has_risen == (night == @reef.rule.rising(calendar.year_of(night)))
+  }
 
   if night > @today { return none }
   moon = @reef.rule.moon
@@ -44,6 +47,9 @@ pub fn Round.launch(edit self, seconds: Int) {
 
 pub fn Round.park(edit self, side: Side, night: NextYearNight) {
   claim if old @stage is not :racing(_) { identical(self, old self) }
+  claim if @stage is :racing(_) and @canoes.at(side.other()) != some(night) {
+    @canoes.at(side) == some(night)
+  }
 
   if @stage is :racing(_) { @canoes.park(side, night) }
 }
