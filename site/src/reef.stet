@@ -84,7 +84,6 @@ proof fn like_moons_line_up(sky: Moon, a: Night, b: Night) {
   require sky.age(a) == sky.age(b) and margin <= offset_of(b, sky.month) <= sky.month - margin
   claim (offset_of(a, sky.month) - offset_of(b, sky.month)).abs() < slivers
 
-  prove sky.phase(a) == (offset_of(a, sky.month) + sky.head_start) % sky.month
   prove sky.phase(b) == (offset_of(b, sky.month) + sky.head_start) % sky.month
 }
 
@@ -94,8 +93,10 @@ pub proof fn the_past_points_to_one_night(reef: Reef, night: NextYearNight) {
   claim (crosses(reef.plumb_line(), night, reef.month()) and reef.season().has(day_of(night)))
     == reef.rule.rises_on(night)
 
-  prove crosses(reef.plumb_line(), reef.next_rising(), reef.month())
+  // The past dates span less than a row.
   prove (reef.season().most - reef.season().least) * slivers < reef.month()
+
+  // So any other tile under the line is too far from the next rising to be among them.
   proof fold.a_line_meets_a_row_once(reef.plumb_line(), night, reef.next_rising(), reef.month())
 }
 
@@ -105,8 +106,5 @@ pub proof fn every_explanation_agrees(reef: Reef, guess: Rule) {
   require every year in 0..past_years { guess.rising(year) == reef.rule.rising(year) }
   claim guess.rising(past_years) == reef.next_rising()
 
-  prove guess.rising(0) == reef.rule.rising(0) and guess.age == reef.rule.age
-  prove guess.opening <= reef.season().least
-  prove (reef.season().most - guess.opening) * slivers < reef.month()
   proof moon.ages_repeat_monthly(guess.moon, guess.rising(past_years), reef.next_rising())
 }
