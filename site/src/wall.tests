@@ -1,5 +1,8 @@
 import test_tabs { BrowserTab, css, wait }
-import ./helpers { DrawnTile, drag_edge, drawn_tiles, home_risings, open_voyage, tile_under }
+import ./helpers {
+  DrawnTile, attribute, number, drag_edge, drawn_tiles, home_risings, open_voyage, tile_under,
+}
+import ./shapes
 
 with test_tabs
 
@@ -65,4 +68,29 @@ test "the buttons and the arrow keys step into the column and out of it" {
   expect tab.is_visible("29.0 nights a row") and tab.count(css(".plumb")) == 0
   tab.click("Longer rows")
   expect tab.is_visible("29.5 nights a row")
+}
+
+test "each month's name is on its first blank tile" {
+  set_time_limit(120s)
+  tab = open_voyage()
+  tiles = drawn_tiles(tab)
+  for (name, night) in [("Jan", 1460), ("Jul", 1641), ("Oct", 1733), ("Dec", 1794)] {
+    label = css(".month", text: name)
+    expect 0.0 < tiles[night].x - number(attribute(tab, label, "x")) < 10.0
+    expect tiles[night].y.is_near(number(attribute(tab, label, "y")), 0.1)
+  }
+}
+
+test "each past tile bears the moon of its night" {
+  set_time_limit(120s)
+  tab = open_voyage()
+  tiles = drawn_tiles(tab)
+  moons = attribute(tab, css(".moons"), "d")
+  expect moons.bytes.count(byte => byte == 'M') == 1460
+
+  // Nights 3, 10 and 25 have the full moon, the last quarter and the first quarter.
+  radius = (tiles[400].y - tiles[0].y) / 10.0 * 0.31
+  for (night, turn) in [(3, 0.5), (10, 0.75), (25, 0.25)] {
+    expect moons.contains("M{tiles[night].x} {tiles[night].y}{shapes.lit_moon(radius, turn)}")
+  }
 }
