@@ -33,7 +33,11 @@ pub table Month | title: Str  | first_day: Day {
 
 pub fn year_of(night: Night) -> Year { night / year_length }
 
-pub fn day_of(night: Night) -> Day { night % year_length }
+pub fn day_of(night: Night) -> Day {
+  claim night == year_of(night) * 365 + result
+
+  night % year_length
+}
 
 pub fn month_of(day: Day) -> Month {
   Month.all.last_where(month => month.first_day <= day) else panic("January starts on day 0")

@@ -11,3 +11,26 @@ test "the moon swells and thins" {
   ]
   expect ours.light(0) == 0.0 and ours.light(15) > 0.99 and ours.light(22).is_near(0.5, 0.02)
 }
+
+test "any moon swells each night until it's full, and then thins until it's new" (moon: Moon) {
+  for night in 0..last_night {
+    (tonight, tomorrow) = (moon.light(night), moon.light(night + 1))
+    phase = moon.phase(night)
+    expect 0.0 <= tonight <= 1.0
+    if 2 * (phase + slivers) <= moon.month { expect tomorrow > tonight }
+    if 2 * phase >= moon.month and phase + slivers <= moon.month { expect tomorrow < tonight }
+  }
+}
+
+test "any moon's name suits its light" (moon: Moon) {
+  for night in 0..=last_night {
+    (name, light) = (moon.shape_name(night), moon.light(night))
+    match name {
+      "new" => expect light < 0.02
+      "waxing crescent" | "waning crescent" => expect 0.01 < light < 0.35
+      "first quarter" | "last quarter" => expect 0.34 < light < 0.66
+      "waxing gibbous" | "waning gibbous" => expect 0.65 < light < 0.99
+      else => expect name == "full" and light > 0.98
+    }
+  }
+}
