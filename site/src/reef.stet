@@ -1,5 +1,5 @@
 // A reef is a rule whose past gives enough evidence to find its next rising.
-import ./calendar { Day, NextYearNight, Night, day_of, past_years, slivers }
+import ./calendar { Day, NextYearNight, Night, day_of, first_blank, past_years, slivers }
 import ./fold { Fold, crosses, offset_of }
 import ./moon { LunarMonth, Moon }
 import ./rule { Rule }
@@ -43,22 +43,51 @@ fn middle_of_column(offsets: Span) -> Int { (offsets.least + offsets.most + sliv
 
 // Returns none if the rule's past would leave a player guessing.
 pub fn Reef.of(rule: Rule) -> Reef? {
+  claim if result is some(reef) { reef.rule == rule }
+
   if is_fair(rule) { Reef { rule } } else { none }
 }
 
 pub fn Reef.month(self) -> LunarMonth { @rule.moon.month }
 
 pub fn Reef.past_risings(self) -> List<Night> {
+  claim result.size == past_years
+  claim every year, night in result { night == @rule.rising(year) }
+
+  // It has every rising that has happened, and nothing of next year.
+  claim every night: Night {
+    result.has(night) == (night < first_blank and @rule.rises_on(night))
+  }
+
   List.filled_by(past_years, year => @rule.rising(year))
 }
 
-pub fn Reef.next_rising(self) -> NextYearNight { @rule.rising(past_years) }
+pub fn Reef.next_rising(self) -> NextYearNight {
+  claim every night: NextYearNight { @rule.rises_on(night) == (night == result) }
+
+  @rule.rising(past_years)
+}
 
 // The earliest and the latest days of the year on which the palolo have risen so far.
-pub fn Reef.season(self) -> Span { past_span(@rule, night => day_of(night)) }
+pub fn Reef.season(self) -> Span {
+  claim every night in @past_risings() { result.least <= day_of(night) <= result.most }
+  claim any night in @past_risings() { day_of(night) == result.least }
+  claim any night in @past_risings() { day_of(night) == result.most }
+
+  past_span(@rule, night => day_of(night))
+}
 
 // How many slivers lie between the leftmost and the rightmost of the past risings.
 pub fn Reef.scatter(self, fold: Fold) -> Int {
+  spec past = @past_risings()
+  claim every a in past {
+    every b in past { offset_of(a, fold) - offset_of(b, fold) <= result }
+  }
+
+  claim any a in past {
+    any b in past { offset_of(a, fold) - offset_of(b, fold) == result }
+  }
+
   offsets = past_span(@rule, night => offset_of(night, fold))
   offsets.most - offsets.least
 }
@@ -66,6 +95,14 @@ pub fn Reef.scatter(self, fold: Fold) -> Int {
 // Where a vertical line passes through all the past risings, on a wall folded at the lunar month.
 pub fn Reef.plumb_line(self) -> Int {
   claim every year in 0..past_years { crosses(result, @rule.rising(year), @month()) }
+
+  // It's placed by the past alone, halfway across the column of the risings so far.
+  spec offsets = @past_risings().map(night => offset_of(night, @month()))
+  claim any left in offsets {
+    any right in offsets {
+      result == (left + right + slivers) / 2 and every offset in offsets { left <= offset <= right }
+    }
+  }
 
   // It never just grazes the next rising's tile.
   claim every slip in -200..200 { crosses(result + slip, @next_rising(), @month()) }
