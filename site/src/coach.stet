@@ -113,7 +113,7 @@ view Landed(haul: Haul) {
 
   <h3 class="verdict">{wording.verdict(game.current, haul)}</h3>
   <p>
-    "The palolo rose on " <strong>{date(haul.rising)}</strong> ". {wording.secret(game.reef.rule)}"
+    "The palolo rose on " <strong>{date(haul.rising)}</strong> ". {wording.secret(haul.rule)}"
   </p>
   <footer>
     if game.current.next_leg() is some(next) {

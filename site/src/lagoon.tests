@@ -1,5 +1,8 @@
-import test_tabs { css, wait }
-import ./helpers { attribute, drawn_tiles, open_voyage, point_at_night, tile_under, wait_for_catch }
+import test_tabs { BrowserTab, css, wait }
+import ./helpers {
+  attribute, click_night, drag_edge, drawn_tiles, open_voyage, point_at_night, tile_under,
+  wait_for_catch,
+}
 
 with test_tabs
 
@@ -40,6 +43,40 @@ test "next year's tiles give nothing away" {
   expect tab.texts(css(".caption > *")) == ["21 October, year 5", "Still to come"]
   expect tab.count(css(".moon")) == 0 and tab.count(css(".cloud")) == 1
   expect attribute(tab, css(".moonglade"), "opacity") == "0"
+}
+
+// What the page says, and how many things it draws, after a tap on a day of next October. The date
+// itself is left out.
+fn page_after_tapping(tab: BrowserTab, day: Int) -> (Text, Int) {
+  click_night(tab, 1732 + day)
+  words = tab.screen() + attribute(tab, css("#wall"), "aria-valuetext")
+  expect words.contains("{day} October, year 5")
+  (words.replace("{day} October", ""), tab.count(css("main *")))
+}
+
+// The palolo will rise on 21 October.
+fn expect_no_hint(tab: BrowserTab) {
+  expect page_after_tapping(tab, 21) == page_after_tapping(tab, 20)
+  expect not tab.screen().contains("21 October")
+  october = drawn_tiles(tab)[1733..1764]
+  expect october.all(tile => tile.lightness == 98.0)
+  expect attribute(tab, css(".moons"), "d").bytes.count(byte => byte == 'M') == 1460
+  expect tab.count(css(".rising")) == 4
+}
+
+test "right up to the last second of the race, the rising's tile acts like the one beside it" {
+  set_time_limit(120s)
+  tab = open_voyage()
+  expect_no_hint(tab)
+  drag_edge(tab, -10.5)
+  tab.pointer_up()
+  expect tab.count(css(".plumb")) == 1
+  expect_no_hint(tab)
+  tab.click("Launch the canoes")
+  expect_no_hint(tab)
+  wait(19500ms)
+  expect tab.texts(css(".clock")) == ["1"]
+  expect_no_hint(tab)
 }
 
 test "the arrow keys scrub by a night or a row, and stop at the end of the wall" {

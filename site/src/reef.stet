@@ -11,7 +11,8 @@ const margin = 2 * slivers
 // eye.
 const clearance = slivers / 5
 
-pub type Reef { pub readonly rule: Rule }
+// The rule is private, since it gives the next rising away.
+pub type Reef { rule: Rule }
   claim is_fair(@rule)
 
 // The least and the greatest of some measurements.
@@ -61,6 +62,9 @@ pub fn Reef.past_risings(self) -> List<Night> {
 
   List.filled_by(past_years, year => @rule.rising(year))
 }
+
+// This and `next_rising` are the answer to the puzzle, so package.stet says who may call them.
+pub fn Reef.secret_rule(self) -> Rule { @rule }
 
 pub fn Reef.next_rising(self) -> NextYearNight {
   claim every night: NextYearNight { @rule.rises_on(night) == (night == result) }

@@ -27,17 +27,17 @@ pub data Sighting { age: Int, turn: F64, light: F64, shape: Text, has_risen: Boo
 pub fn Round.sighting(self, night: Night) -> Sighting? {
   claim (result is none) == (night > @today)
   claim if result is some(seen) {
-    seen.has_risen == (night == @reef.rule.rising(calendar.year_of(night)))
+    seen.has_risen == (night == @reef.secret_rule().rising(calendar.year_of(night)))
   }
 
   if night > @today { return none }
-  moon = @reef.rule.moon
+  moon = @reef.secret_rule().moon
   Sighting {
     age: moon.age(night),
     turn: moon.turn(night),
     light: moon.light(night),
     shape: moon.shape_name(night),
-    has_risen: @reef.rule.rises_on(night),
+    has_risen: @reef.secret_rule().rises_on(night),
   }
 }
 

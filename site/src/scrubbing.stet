@@ -31,8 +31,10 @@ pub fn hover(wanted: Night) {
   if not (@is_celebrating and game.stage == :landed) { pick(wanted) }
 }
 
+fn first_rising() -> Night { game.reef.past_risings()[0] }
+
 // This is a little over a moon before the first rising.
-fn opening_night() -> Night { max(game.reef.rule.rising(0) - 36, 0) }
+fn opening_night() -> Night { max(first_rising() - 36, 0) }
 
 task arrive {
   restart on game.reef
@@ -51,7 +53,7 @@ task celebrate {
 }
 
 task drift {
-  run while @is_drifting and @picked < game.reef.rule.rising(0)
+  run while @is_drifting and @picked < first_rising()
 
   loop {
     await sleep(110ms)

@@ -4,11 +4,13 @@ import ./atlas { Leg }
 import ./calendar { NextYearNight }
 import ./neighbor { Hunch }
 import ./round { Round }
+import ./rule { Rule }
 import ./scoring { Canoes, Side }
 
 pub type Rival = neighbor | friend
 
-pub data Haul { leg: Leg, rising: NextYearNight, canoes: Canoes }
+// A view learns a reef's rule only from its haul.
+pub data Haul { leg: Leg, rule: Rule, rising: NextYearNight, canoes: Canoes }
 
 pub fn Haul.buckets(self, side: Side) -> Int { @canoes.buckets(side, @rising) }
 
@@ -43,8 +45,17 @@ pub fn Voyage.hunch(self) -> Hunch {
 
 // This reef's haul, once it has been landed.
 pub fn Voyage.haul(self) -> Haul? {
+  claim (result is none) == (@round.stage != :landed)
+  claim if result is some(haul) {
+    haul.leg == @leg
+      and haul.rule == @round.reef.secret_rule()
+      and haul.rising == @round.today
+      and haul.canoes == @round.canoes
+  }
+
   if @round.stage != :landed { return none }
-  Haul { leg: @leg, rising: @round.reef.next_rising(), canoes: @round.canoes }
+  reef = @round.reef
+  Haul { leg: @leg, rule: reef.secret_rule(), rising: reef.next_rising(), canoes: @round.canoes }
 }
 
 pub fn Voyage.hauls(self) -> List<Haul> {
