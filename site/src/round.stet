@@ -14,12 +14,22 @@ pub type Round {
 }
   // Next year stays hidden while a canoe can move, and then time stops on the rising.
   claim match @stage {
-    :studying | :racing(_) => @today == first_blank - 1
-    :sweeping => @today < @reef.next_rising()
+    :studying => @today == first_blank - 1 and every side: Side { @canoes.at(side) is none }
+    :racing(seconds_left) => @today == first_blank - 1 and seconds_left > 0
+    :sweeping => first_blank - 1 <= @today < @reef.next_rising()
     :landed => @today == @reef.next_rising()
   }
+  // These also cover any method that's added later. The reef never changes, only `pass_night`
+  // uncovers a night, and only `park` moves a canoe.
+  claim every method { @reef == old @reef }
+  claim every method except [pass_night] { @today == old @today }
+  claim every method except [park] { @canoes == old @canoes }
 
-pub fn Round.new(reef: Reef) -> Round { Round { reef } }
+pub fn Round.new(reef: Reef) -> Round {
+  claim result.reef == reef and result.stage == :studying
+
+  Round { reef }
+}
 
 // What's known of a night that has happened. `turn` and `light` are the moon's.
 pub data Sighting { age: Int, turn: F64, light: F64, shape: Text, has_risen: Bool }
@@ -28,6 +38,15 @@ pub fn Round.sighting(self, night: Night) -> Sighting? {
   claim (result is none) == (night > @today)
   claim if result is some(seen) {
     seen.has_risen == (night == @reef.secret_rule().rising(calendar.year_of(night)))
+  }
+
+  // The moon is that night's.
+  spec sky = @reef.secret_rule().moon
+  claim if result is some(seen) {
+    seen.age == sky.age(night)
+      and seen.shape == sky.shape_name(night)
+      and identical(seen.turn, sky.turn(night))
+      and identical(seen.light, sky.light(night))
   }
 
   if night > @today { return none }
@@ -42,6 +61,9 @@ pub fn Round.sighting(self, night: Night) -> Sighting? {
 }
 
 pub fn Round.launch(edit self, seconds: Int) {
+  require seconds > 0
+  claim @stage == if old @stage == :studying { :racing(seconds) } else { old @stage }
+
   if @stage == :studying { @stage = :racing(seconds) }
 }
 
@@ -51,23 +73,48 @@ pub fn Round.park(edit self, side: Side, night: NextYearNight) {
     @canoes.at(side) == some(night)
   }
 
+  // It can't shove the other canoe or touch the clock, and trying a taken tile costs nothing.
+  claim @canoes.at(side.other()) == old @canoes.at(side.other()) and @stage == old @stage
+  claim if old @canoes.at(side.other()) == some(night) { identical(self, old self) }
+
   if @stage is :racing(_) { @canoes.park(side, night) }
 }
 
 pub fn Round.count_down(edit self) {
+  claim match old @stage {
+    :racing(1) => @stage == :sweeping
+    :racing(before) => @stage is :racing(after) and after == before - 1
+    else => @stage == old @stage
+  }
+
   :racing(seconds_left) = @stage else return
   @stage = if seconds_left > 1 { :racing(seconds_left - 1) } else { :sweeping }
 }
 
-pub fn Round.are_both_parked(self) -> Bool { Side.all.all(side => @canoes.at(side) is not none) }
+pub fn Round.are_both_parked(self) -> Bool {
+  claim result == (@canoes.at(:mango) is not none and @canoes.at(:taro) is not none)
+
+  Side.all.all(side => @canoes.at(side) is not none)
+}
 
 // Ends the race early, which can't be used to strand the other paddler on the beach.
 pub fn Round.drop_anchors(edit self) {
+  spec is_ready = old @stage is :racing(_)
+    and every side: Side { (old @canoes).at(side) is not none }
+  claim @stage == if is_ready { :sweeping } else { old @stage }
+
   if @stage is :racing(_) and @are_both_parked() { @stage = :sweeping }
 }
 
 pub fn Round.pass_night(edit self) {
   claim @canoes == old @canoes and @reef == old @reef
+
+  // A sweep neither stalls nor skips a night, and the race can't start again.
+  claim if old @stage == :sweeping {
+    @today == old @today + 1 and @stage is :sweeping | :landed
+  } else {
+    identical(self, old self)
+  }
 
   if @stage != :sweeping { return }
   @today += 1

@@ -5,6 +5,8 @@ import ./calendar { NextYearNight }
 pub type Side = mango | taro
 
 pub fn Side.other(self) -> Side {
+  claim result != self
+
   if self == :mango { :taro } else { :mango }
 }
 
