@@ -52,6 +52,13 @@ pub fn Canoes.buckets(self, side: Side, rising: NextYearNight) -> Int {
 
   claim 0 <= result <= 5 and (result == 5) == (@at(side) == some(rising))
 
+  // Whoever scores gets what the help promises.
+  claim if result > 0 and @at(side) is some(berth) {
+    (result >= 4) == (rising - 1 <= berth <= rising + 1)
+      and (result >= 3) == (rising - 3 <= berth <= rising + 3)
+      and (result >= 2) == (rising - 7 <= berth <= rising + 7)
+  }
+
   own = @miss(side, rising) else return 0
   if @miss(side.other(), rising) is some(rival) and rival < own { return 0 }
   catch_for(own)

@@ -24,8 +24,18 @@ pub type Voyage {
   earlier_hauls: List<Haul> = [],
   seconds_studied: Int = 0,
 }
+  // Each reef that's been left behind has one haul, in the order of sailing.
+  claim @earlier_hauls.size == Int(@leg)
+  claim every place, haul in @earlier_hauls { Int(haul.leg) == place }
+  // Only the rising can change the score.
+  claim every method except [pass_night] {
+    @hauls() == old @hauls() and every side: Side { @total(side) == (old self).total(side) }
+  }
 
 pub fn Voyage.new(number: Int, rival: Rival) -> Voyage {
+  claim result.number == number and result.rival == rival
+  claim result.hauls().is_empty() and result.round.stage == :studying
+
   Voyage { number, rival, round: Round(atlas.invent(number, :home)) }
 }
 
@@ -59,13 +69,24 @@ pub fn Voyage.haul(self) -> Haul? {
 }
 
 pub fn Voyage.hauls(self) -> List<Haul> {
+  claim result.size == Int(@leg) + (if @round.stage == :landed { 1 } else { 0 })
+  claim every place, haul in result { Int(haul.leg) == place }
+
   if @haul() is some(latest) { @earlier_hauls + [latest] } else { @earlier_hauls }
 }
 
-pub fn Voyage.total(self, side: Side) -> Int { @hauls().sum(haul => haul.buckets(side)) }
+pub fn Voyage.total(self, side: Side) -> Int {
+  claim 0 <= result <= 5 * @hauls().size
+
+  @hauls().sum(haul => haul.buckets(side))
+}
 
 // Both paddlers lead if they're level.
 pub fn Voyage.leaders(self) -> List<Side> {
+  claim if @total(:mango) > @total(:taro) { result == [:mango] }
+  claim if @total(:mango) < @total(:taro) { result == [:taro] }
+  claim if @total(:mango) == @total(:taro) { result == [:mango, :taro] }
+
   Side.all.filter(side => @total(side) >= @total(side.other()))
 }
 
@@ -81,7 +102,25 @@ pub fn Voyage.park(edit self, side: Side, night: NextYearNight) {
 
 pub fn Voyage.drop_anchors(edit self) { @round.drop_anchors() }
 
-pub fn Voyage.pass_night(edit self) { @round.pass_night() }
+pub fn Voyage.pass_night(edit self) {
+  // On the night of the rising, this reef's haul joins the others. No other night adds anything.
+  claim if old @round.stage != :landed and @haul() is some(haul) {
+    @hauls() == old @hauls() + [haul]
+  } else {
+    @hauls() == old @hauls()
+  }
+
+  // So each total grows by that paddler's own catch.
+  claim every side: Side {
+    @total(side) - (old self).total(side) == if old @round.stage != :landed and @round.stage == :landed {
+      @round.canoes.buckets(side, @round.reef.next_rising())
+    } else {
+      0
+    }
+  }
+
+  @round.pass_night()
+}
 
 pub fn Voyage.pass_second(edit self) {
   if @round.stage == :studying { @seconds_studied += 1 }
@@ -106,6 +145,11 @@ fn Voyage.neighbors_choice(self) -> NextYearNight {
 pub fn Voyage.sail_on(edit self) {
   // No bucket is lost on the way, and none is counted twice.
   claim @hauls() == old @hauls()
+  claim if old @round.stage == :landed and old @leg != :last {
+    Int(@leg) == Int(old @leg) + 1 and @round.stage == :studying
+  } else {
+    identical(self, old self)
+  }
 
   haul = @haul() else return
   next = @next_leg() else return
