@@ -27,6 +27,19 @@ pub type Voyage {
   // Each reef that's been left behind has one haul, in the order of sailing.
   claim @earlier_hauls.size == Int(@leg)
   claim every place, haul in @earlier_hauls { Int(haul.leg) == place }
+  // Rufus never cuts a player's head start short, and is never left on the beach.
+  claim if @rival == :neighbor {
+    (@round.canoes.at(:taro) is none) == match @round.stage {
+      :studying => true
+      :racing(seconds_left) => @leg.seconds - seconds_left < neighbor.paddling_seconds
+      :sweeping | :landed => false
+    }
+  }
+  // Each part of a voyage is changed only by the methods whose job that is.
+  claim every method { @number == old @number and @rival == old @rival }
+  claim every method except [sail_on] { @leg == old @leg and @round.reef == old @round.reef }
+  claim every method except [sail_on, park, pass_second] { @round.canoes == old @round.canoes }
+  claim every method except [sail_on, pass_night] { @round.today == old @round.today }
   // Only the rising can change the score.
   claim every method except [pass_night] {
     @hauls() == old @hauls() and every side: Side { @total(side) == (old self).total(side) }
@@ -94,15 +107,42 @@ pub fn Voyage.next_leg(self) -> Leg? { Leg.all.get(Int(@leg) + 1) }
 
 pub fn Voyage.is_steered_by_hand(self, side: Side) -> Bool { side == :mango or @rival == :friend }
 
-pub fn Voyage.launch(edit self) { @round.launch(@leg.seconds) }
+pub fn Voyage.launch(edit self) {
+  claim if old @round.stage == :studying {
+    @round.stage == :racing(@leg.seconds)
+  } else {
+    identical(self, old self)
+  }
+
+  @round.launch(@leg.seconds)
+}
 
 pub fn Voyage.park(edit self, side: Side, night: NextYearNight) {
+  // A player gets any free tile while the clock runs, but can't steer Rufus.
+  spec is_allowed = old @round.stage is :racing(_)
+    and old @round.canoes.at(side.other()) != some(night)
+    and not (side == :taro and old @rival == :neighbor)
+  claim if is_allowed { @round.canoes.at(side) == some(night) } else { identical(self, old self) }
+  claim @round.canoes.at(side.other()) == old @round.canoes.at(side.other())
+  claim @round.stage == old @round.stage
+
   if @is_steered_by_hand(side) { @round.park(side, night) }
 }
 
-pub fn Voyage.drop_anchors(edit self) { @round.drop_anchors() }
+pub fn Voyage.drop_anchors(edit self) {
+  spec is_ready = old @round.stage is :racing(_) and old @round.are_both_parked()
+  claim if is_ready { @round.stage == :sweeping } else { identical(self, old self) }
+
+  @round.drop_anchors()
+}
 
 pub fn Voyage.pass_night(edit self) {
+  claim if old @round.stage == :sweeping {
+    @round.today == old @round.today + 1
+  } else {
+    identical(self, old self)
+  }
+
   // On the night of the rising, this reef's haul joins the others. No other night adds anything.
   claim if old @round.stage != :landed and @haul() is some(haul) {
     @hauls() == old @hauls() + [haul]
@@ -112,22 +152,43 @@ pub fn Voyage.pass_night(edit self) {
 
   // So each total grows by that paddler's own catch.
   claim every side: Side {
-    @total(side) - (old self).total(side) == if old @round.stage != :landed and @round.stage == :landed {
-      @round.canoes.buckets(side, @round.reef.next_rising())
-    } else {
-      0
-    }
+    @total(side) - (old self).total(side)
+      == if old @round.stage != :landed and @round.stage == :landed {
+        @round.canoes.buckets(side, @round.reef.next_rising())
+      } else {
+        0
+      }
   }
 
   @round.pass_night()
 }
 
 pub fn Voyage.pass_second(edit self) {
+  claim match old @round.stage {
+    :racing(1) => @round.stage == :sweeping
+    :racing(before) => @round.stage is :racing(after) and after == before - 1
+    else => @round == old @round
+  }
+
+  // Time moves no canoe but Rufus's.
+  claim @round.canoes.at(:mango) == old @round.canoes.at(:mango)
+  claim if @rival == :friend { @round.canoes == old @round.canoes }
+
+  // He misses by as much as his hunch says, so a bluff doesn't give the night away.
+  claim if @round.canoes != old @round.canoes {
+    @round.canoes.at(:taro) is some(berth)
+      and @hunch().least_miss <= (berth - @round.reef.next_rising()).abs() <= @hunch().most_miss + 1
+  }
+
   if @round.stage == :studying { @seconds_studied += 1 }
-  @round.count_down()
-  if @rival == :neighbor and @round.stage == :racing(@leg.seconds - neighbor.paddling_seconds) {
+
+  // Rufus arrives as the last of his paddling seconds runs out.
+  arrival = @leg.seconds - neighbor.paddling_seconds + 1
+  if @rival == :neighbor and @round.stage == :racing(arrival) {
     @round.park(:taro, @neighbors_choice())
   }
+
+  @round.count_down()
 }
 
 fn Voyage.neighbors_choice(self) -> NextYearNight {
