@@ -24,6 +24,24 @@ test "a link with an odd voyage number still opens a reef" {
   }
 }
 
+// A JavaScript number can't tell 9007199254740993 from the one before it.
+test "any whole number in a link has its own reef, and the help passes it on exactly" {
+  set_time_limit(120s)
+  for (number, first_dates) in [
+    ("-9223372036854775808", "2 October, 21 October"),
+    ("-1", "29 October, 19 October"),
+    ("9007199254740992", "10 October, 29 October"),
+    ("9007199254740993", "27 October, 16 October"),
+    ("9223372036854775807", "30 October, 19 October"),
+  ] {
+    tab = open_tab("/?voyage={number}")
+    expect tab.texts(css(".logbook .date"))[..2].join(", ") == first_dates
+    tab.click("How to play")
+    expect tab.attribute(role(:link), "href") == "?voyage={number}"
+    tab.close()
+  }
+}
+
 test "the page fits a phone, even at the widest fold" {
   set_time_limit(120s)
   tab = open_voyage()

@@ -4,7 +4,7 @@ import ./calendar { Month, slivers }
 import ./fold { Fold, offset_of }
 import ./moon { LunarMonth, Moon }
 import ./reef { Reef }
-import ./rule { Rule }
+import ./rule { Opening, Rule }
 
 // `hue` is that of the reef's glaze, and `seconds` is the time allowed for parking a canoe.
 pub table Leg | title: Str    | hue: Int | seconds: Int {
@@ -14,45 +14,92 @@ pub table Leg | title: Str    | hue: Int | seconds: Int {
   last        | "Far Indigo"  | 242      | 10
 }
 
-// None of these goes evenly into a year, so the risings jump about the calendar, and the date alone
-// won't find them.
-const strange_months = [26_870, 27_130, 27_270, 31_470, 31_730, 32_070, 34_430, 34_870]
+type ClearReef = Reef where not has_false_column(it)
 
-// Draws rules until one of them makes a fair reef, which takes a few tries.
+const home_month = 29_530
+
+// Each moon has a spare reef, in case none of the rules that are drawn for it is fair. They're made
+// as the page is built, so a bad one can't reach a player.
+const home_spare = spare_reef(home_month, Month.october.first_day)
+
+// None of these months goes evenly into a year, so the risings jump about the calendar, and the
+// date alone won't find them.
+const strange_spares: List<ClearReef> = [
+  spare_reef(26_870, 70), spare_reef(27_130, 140), spare_reef(27_270, 200), spare_reef(31_470, 110),
+  spare_reef(31_730, 210), spare_reef(32_070, 260), spare_reef(34_430, 180),
+  spare_reef(34_870, 320),
+]
+
+fn spare_reef(month: LunarMonth, opening: Opening) -> ClearReef {
+  Reef.of(Rule { moon: Moon { month, head_start: 10 * slivers }, age: 22, opening })
+    else panic("a spare reef's rule has to be fair")
+}
+
 pub fn invent(voyage: Int, leg: Leg) -> Reef {
+  // Any number that a link gives has its reefs.
+  claim never panics
+  claim terminates
+
+  // Wherever the edge comes to rest, the risings stand in a column only if that's the lunar month.
+  claim every wanted: Int {
+    width = fold.settle(wanted, result.month())
+    (result.scatter(width) < slivers) == (width == result.month())
+  }
+
+  draw(voyage, leg, 1000)
+}
+
+// Draws rules until one of them makes a fair reef, which usually takes a few tries.
+fn draw(voyage: Int, leg: Leg, tries: Int) -> ClearReef {
+  claim result.month() == spare_for(voyage, leg).month()
+
   var rng = random.stream(voyage, Int(leg))
-  month = random_months(voyage)[Int(leg)]
-  for _ in 0..1000 {
-    rule = if leg == :home { home_rule(edit rng) } else { strange_rule(month, edit rng) }
+  spare = spare_for(voyage, leg)
+  for _ in 0..tries {
+    rule = if leg == :home { home_rule(edit rng) } else { strange_rule(spare.month(), edit rng) }
     if Reef.of(rule) is some(found) and not has_false_column(found) { return found }
   }
 
-  panic("each of the moons has plenty of fair rules")
+  spare
 }
 
 // By chance, four risings can line up at a width that has nothing to do with the moon, and that
 // column could point to the wrong night. Away from the month, the wall rests on tenths of a night.
 fn has_false_column(reef: Reef) -> Bool {
-  for wanted in fold.narrowest..=fold.widest by fold.notch {
-    width = fold.settle(wanted, reef.month())
-    if width != reef.month() and reef.scatter(width) < slivers { return true }
+  claim result or every wanted: Int { not is_false_column(reef, fold.settle(wanted, reef.month())) }
+
+  for notches in fold.narrowest / fold.notch..=fold.widest / fold.notch {
+    if is_false_column(reef, fold.settle(notches * fold.notch, reef.month())) { return true }
+  }
+
+  prove every wanted: Int { not is_false_column(reef, fold.settle(wanted, reef.month())) } by {
+    fold.rests_by_notches(wanted, reef.month())
   }
 
   false
 }
 
-// The legs share one shuffle, so that no two of them have the same moon.
-fn random_months(voyage: Int) -> List<Int> {
+fn is_false_column(reef: Reef, width: Fold) -> Bool {
+  width != reef.month() and reef.scatter(width) < slivers
+}
+
+// This decides a leg's moon. The legs share one shuffle, so that no two of them have the same.
+fn spare_for(voyage: Int, leg: Leg) -> ClearReef {
+  if leg == :home { return home_spare }
   var rng = random.new(voyage)
-  rng.sample(strange_months, Leg.all.size)
+  rng.sample(strange_spares, Leg.all.size)[Int(leg)]
 }
 
 // Like the real palolo, these rise at the last quarter of our own moon, in October.
 fn home_rule(edit rng: Rng) -> Rule {
-  Rule { moon: random_moon(29_530, edit rng), age: 22, opening: Month.october.first_day }
+  claim result.moon.month == home_month
+
+  Rule { moon: random_moon(home_month, edit rng), age: 22, opening: Month.october.first_day }
 }
 
 fn strange_rule(month: LunarMonth, edit rng: Rng) -> Rule {
+  claim result.moon.month == month
+
   Rule {
     moon: random_moon(month, edit rng),
     age: rng.between(2, 25),

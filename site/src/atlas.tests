@@ -1,17 +1,17 @@
 import ./calendar { day_of, month_of }
 
-test "at home, the palolo always rise in October" (voyage: u32) {
+test "at home, the palolo always rise in October" (voyage: Int) {
   home = invent(voyage, :home)
   risings = home.past_risings() + [home.next_rising()]
   expect risings.all(night => month_of(day_of(night)) == :october)
 }
 
-test "each leg of a voyage has a moon of its own" (voyage: u32) {
+test "each leg of a voyage has a moon of its own" (voyage: Int) {
   expect Set.of(Leg.all.map(leg => invent(voyage, leg).month())).size == 4
 }
 
 test "the risings start out scattered, and line up only at the lunar month" (
-  voyage: u32,
+  voyage: Int,
   leg: Leg,
 ) {
   found = invent(voyage, leg)
@@ -24,4 +24,29 @@ test "the risings start out scattered, and line up only at the lunar month" (
 
 test "voyage 49198 passes over a rule whose risings also line up at 27.3 nights" {
   expect invent(49_198, :home).scatter(27_300) >= slivers
+}
+
+test "if no draw is fair, each leg gets the spare reef of the same moon" (voyage: Int, leg: Leg) {
+  spare = draw(voyage, leg, 0)
+  expect spare.month() == invent(voyage, leg).month()
+  expect spare.scatter(opening_fold(spare)) > 8 * slivers
+  if leg == :home { expect month_of(day_of(spare.next_rising())) == :october }
+}
+
+// A moon with few fair rules would give many voyages the same spare reef.
+test "under each moon, over one draw in twenty is fair" {
+  for spare in [home_spare] + strange_spares {
+    var rng = random.new(1), fair = 0
+    for _ in 0..1000 {
+      rule = if spare == home_spare {
+        home_rule(edit rng)
+      } else {
+        strange_rule(spare.month(), edit rng)
+      }
+
+      if Reef.of(rule) is some(found) and not has_false_column(found) { fair += 1 }
+    }
+
+    expect fair > 50
+  }
 }

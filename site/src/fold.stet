@@ -66,3 +66,13 @@ pub proof fn a_line_meets_a_row_once(x: Int, a: Night, b: Night, fold: Fold) {
     ((a - b).abs() + 1) * slivers > fold
   }
 }
+
+// Pulling the edge to each notch in turn finds every place where it can rest.
+pub proof fn rests_by_notches(wanted: Int, month: LunarMonth) {
+  claim any notches in narrowest / notch..=widest / notch {
+    settle(notches * notch, month) == settle(wanted, month)
+  }
+
+  nearest = (wanted.clamp(narrowest, widest) + notch / 2) / notch
+  prove settle(nearest * notch, month) == settle(wanted, month)
+}

@@ -92,6 +92,10 @@ pub fn Reef.scatter(self, fold: Fold) -> Int {
     any b in past { offset_of(a, fold) - offset_of(b, fold) == result }
   }
 
+  // At the lunar month they stand in a column, since the plumb line passes through them all.
+  claim if fold == @month() { result < slivers }
+
+  prove every year in 0..past_years { crosses(@plumb_line(), @rule.rising(year), @month()) }
   offsets = past_span(@rule, night => offset_of(night, fold))
   offsets.most - offsets.least
 }
