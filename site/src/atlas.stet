@@ -1,6 +1,6 @@
 // The reefs of a voyage, which are invented from its number.
 import random { Rng }
-import ./calendar { Month, slivers }
+import ./calendar { Month, Night, Year, day_of, slivers }
 import ./fold { Fold, offset_of }
 import ./moon { LunarMonth, Moon }
 import ./reef { Reef }
@@ -46,12 +46,23 @@ pub fn invent(voyage: Int, leg: Leg) -> Reef {
     (result.scatter(width) < slivers) == (width == result.month())
   }
 
+  // The home reef has our own moon, and its worms rise in October.
+  claim if leg == :home {
+    result.month() == 29_530
+      and every year: Year { is_in_october(result.secret_rule().rising(year)) }
+  }
+
   draw(voyage, leg, 1000)
+}
+
+spec fn is_in_october(night: Night) -> Bool {
+  Month.october.first_day <= day_of(night) < Month.november.first_day
 }
 
 // Draws rules until one of them makes a fair reef, which usually takes a few tries.
 fn draw(voyage: Int, leg: Leg, tries: Int) -> ClearReef {
-  claim result.month() == spare_for(voyage, leg).month()
+  claim result.month() == month_for(voyage, leg)
+  claim if leg == :home { result.secret_rule().opening == Month.october.first_day }
 
   var rng = random.stream(voyage, Int(leg))
   spare = spare_for(voyage, leg)
@@ -83,16 +94,35 @@ fn is_false_column(reef: Reef, width: Fold) -> Bool {
   width != reef.month() and reef.scatter(width) < slivers
 }
 
-// This decides a leg's moon. The legs share one shuffle, so that no two of them have the same.
+// This decides a leg's moon.
 fn spare_for(voyage: Int, leg: Leg) -> ClearReef {
-  if leg == :home { return home_spare }
+  if leg == :home { home_spare } else { shuffled_spares(voyage)[Int(leg)] }
+}
+
+// The legs share one shuffle, so that no two of them have the same moon.
+fn shuffled_spares(voyage: Int) -> List<ClearReef> {
+  claim result.size == Leg.all.size and have_moons_of_their_own(result)
+  claim never panics
+  claim terminates
+
+  prove have_moons_of_their_own(strange_spares)
   var rng = random.new(voyage)
-  rng.sample(strange_spares, Leg.all.size)[Int(leg)]
+  rng.sample(strange_spares, Leg.all.size)
+}
+
+spec fn month_for(voyage: Int, leg: Leg) -> Int {
+  if leg == :home { home_month } else { shuffled_spares(voyage)[Int(leg)].month() }
+}
+
+spec fn have_moons_of_their_own(reefs: [ClearReef]) -> Bool {
+  every i, a in reefs {
+    a.month() != home_month and every j, b in reefs { i == j or a.month() != b.month() }
+  }
 }
 
 // Like the real palolo, these rise at the last quarter of our own moon, in October.
 fn home_rule(edit rng: Rng) -> Rule {
-  claim result.moon.month == home_month
+  claim result.moon.month == home_month and result.opening == Month.october.first_day
 
   Rule { moon: random_moon(home_month, edit rng), age: 22, opening: Month.october.first_day }
 }
@@ -113,6 +143,9 @@ fn random_moon(month: LunarMonth, edit rng: Rng) -> Moon {
 
 // The wall starts at a width where no two risings stand near each other.
 pub fn opening_fold(reef: Reef) -> Fold {
+  // No reef starts out solved.
+  claim fold.settle(result, reef.month()) == result and result >= reef.month() + 2 * slivers
+
   folds = [38, 39, 40, 41].map(nights => nights * slivers)
   folds.max_by(width => closest_pair(reef, width)) else panic("there are four folds")
 }
@@ -121,4 +154,14 @@ fn closest_pair(reef: Reef, width: Fold) -> Int {
   [a, b, c, d] = reef.past_risings().map(night => offset_of(night, width)).sorted()
     else panic("there are four past years")
   min(b - a, min(c - b, d - c))
+}
+
+// The fold that solved one reef is no help at the next.
+pub proof fn each_leg_has_its_own_moon(voyage: Int, a: Leg, b: Leg) {
+  require a != b
+
+  // The shuffle could only fail to return by running out of memory.
+  claim if shuffled_spares(voyage) returns _ {
+    invent(voyage, a).month() != invent(voyage, b).month()
+  }
 }

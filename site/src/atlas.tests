@@ -1,4 +1,4 @@
-import ./calendar { day_of, month_of }
+import ./calendar { month_of }
 
 test "at home, the palolo always rise in October" (voyage: Int) {
   home = invent(voyage, :home)

@@ -39,6 +39,10 @@ pub fn night_at(row: i32, x: i32, fold: Fold) -> Night? {
 
 // Where the wall's edge comes to rest when it's pulled to `wanted`.
 pub fn settle(wanted: Int, month: LunarMonth) -> Fold {
+  // It snaps to the month from a quarter of a night away, and never strays far from the hand.
+  claim if (wanted - month).abs() <= slivers / 4 { result == month }
+  claim (result - wanted.clamp(narrowest, widest)).abs() <= if result == month { 350 } else { 50 }
+
   nearest = (wanted.clamp(narrowest, widest) + notch / 2) / notch * notch
   if (nearest - month).abs() <= snap_reach { month } else { nearest }
 }
@@ -50,6 +54,10 @@ pub proof fn keeps_the_order(earlier: Night, later: Night, fold: Fold) {
   claim if row_of(earlier, fold) == row_of(later, fold) {
     offset_of(earlier, fold) + slivers <= offset_of(later, fold)
   }
+}
+
+pub proof fn stays_at_rest(wanted: Int, month: LunarMonth) {
+  claim settle(settle(wanted, month), month) == settle(wanted, month)
 }
 
 // From wherever the edge has come to rest, someone who folds a step at a time can't jump over the

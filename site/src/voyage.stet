@@ -48,6 +48,7 @@ pub type Voyage {
 pub fn Voyage.new(number: Int, rival: Rival) -> Voyage {
   claim result.number == number and result.rival == rival
   claim result.hauls().is_empty() and result.round.stage == :studying
+  claim result.round.reef == atlas.invent(number, :home)
 
   Voyage { number, rival, round: Round(atlas.invent(number, :home)) }
 }
@@ -211,6 +212,9 @@ pub fn Voyage.sail_on(edit self) {
   } else {
     identical(self, old self)
   }
+
+  // The number alone decides the reefs, so a link gives the same ones however they're played.
+  claim if @leg != old @leg { @round.reef == atlas.invent(@number, @leg) }
 
   haul = @haul() else return
   next = @next_leg() else return
