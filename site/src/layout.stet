@@ -3,6 +3,8 @@
 import ./calendar { Night, first_blank, last_night, slivers, year_length }
 import ./fold { Fold, offset_of, row_of }
 
+part proofs/layout
+
 // The share of the wall's height that goes to the past.
 const past_share = 0.69
 
@@ -31,12 +33,33 @@ pub fn Layout.right_edge(self) -> F64 { @x_of(@fold + slivers) }
 
 pub fn Layout.past_height(self) -> F64 { @height * past_share }
 
-fn Layout.past_rows(self) -> Int { row_of(first_blank, @fold) }
+fn Layout.past_rows(self) -> Int {
+  claim 34 <= result <= 60
 
-pub fn Layout.short_row(self) -> F64 { @past_height() / F64(@past_rows()) }
+  row_of(first_blank, @fold)
+}
+
+fn Layout.tall_rows(self) -> Int {
+  claim 8 <= result <= 17
+
+  row_of(last_night, @fold) + 1 - @past_rows()
+}
+
+pub fn Layout.short_row(self) -> F64 {
+  claim if fits_a_screen(self) {
+    1.0 <= result <= 10_000.0 and (result * F64(@past_rows()) - @past_height()).abs() <= 1e-6
+  }
+
+  @past_height() / F64(@past_rows())
+}
 
 pub fn Layout.tall_row(self) -> F64 {
-  (@height - @past_height()) / F64(row_of(last_night, @fold) + 1 - @past_rows())
+  claim if fits_a_screen(self) {
+    1.0 <= result <= 10_000.0
+      and (@past_height() + result * F64(@tall_rows()) - @height).abs() <= 1e-6
+  }
+
+  (@height - @past_height()) / F64(@tall_rows())
 }
 
 pub fn Layout.tile(self, night: Night) -> Area {
@@ -59,3 +82,78 @@ pub fn Layout.depth(self, night: Night) -> F64 {
 }
 
 fn whole(number: F64) -> i32 { i32(number.floor().to_int_clamped(-1_000_000, 1_000_000)) }
+
+// The sizes of wall that the claims cover, which are far beyond any screen's at both ends.
+spec fn fits_a_screen(layout: Layout) -> Bool {
+  100.0 <= layout.width <= 100_000.0 and 100.0 <= layout.height <= 100_000.0
+}
+
+// The part of a pixel that the claims allow for rounding.
+const hair = 0.001
+
+// At any fold and any size, a later night is drawn wholly to the right of an earlier one in the
+// same row, or else wholly below it.
+pub proof fn draws_in_order(layout: Layout, earlier: Night, later: Night) {
+  require fits_a_screen(layout) and earlier < later
+
+  spec a = layout.tile(earlier)
+  spec b = layout.tile(later)
+  claim a.width >= 1.0 and a.height >= 1.0
+  claim if row_of(earlier, layout.fold) == row_of(later, layout.fold) {
+    a.y == b.y and a.x + a.width <= b.x + hair
+  } else {
+    a.y + a.height <= b.y + hair
+  }
+
+  fold.keeps_the_order(earlier, later, layout.fold)
+  upper = row_of(earlier, layout.fold) - layout.past_rows()
+  lower = row_of(later, layout.fold) - layout.past_rows()
+  prove -60 <= upper <= lower <= 60
+  if upper < lower {
+    if upper < 0 <= lower {
+      rows_stack(upper, 0, a.height)
+      prove a.y + a.height <= layout.past_height() + 0.0001
+      prove layout.past_height() <= b.y + 0.0001
+    } else {
+      rows_stack(upper, lower, a.height)
+      prove a.y + a.height <= b.y + hair
+    }
+  }
+}
+
+pub proof fn stays_on_the_wall(layout: Layout, night: Night) {
+  require fits_a_screen(layout)
+
+  spec tile = layout.tile(night)
+  claim gutter <= tile.x and tile.x + tile.width <= layout.right_edge() + hair
+  claim layout.right_edge() + handle_width <= layout.width + hair
+  claim -hair <= tile.y and tile.y + tile.height <= layout.height + hair
+
+  if night < last_night { fold.keeps_the_order(night, last_night, layout.fold) }
+  rows_down = row_of(night, layout.fold) - layout.past_rows()
+  prove -layout.past_rows() <= rows_down < layout.tall_rows()
+  prove F64(rows_down) + F64(layout.past_rows()) >= 0.0
+  prove layout.past_height() + F64(rows_down) * layout.short_row() >= -hair
+  if rows_down >= 0 { rows_stack(-1, rows_down, layout.tall_row()) }
+}
+
+// A tap anywhere inside a tile picks the night that's drawn there.
+pub proof fn a_tap_finds_its_tile(layout: Layout, night: Night, x: F64, y: F64) {
+  require fits_a_screen(layout)
+  require is_inside(layout.tile(night), x, y)
+  claim layout.night_at(x, y) == some(night)
+
+  finds_the_column(layout, offset_of(night, layout.fold), x)
+  finds_the_row(
+    layout.past_height(),
+    layout.past_rows(),
+    row_of(night, layout.fold) - layout.past_rows(),
+    layout.tile(night).height,
+    y,
+  )
+}
+
+spec fn is_inside(area: Area, x: F64, y: F64) -> Bool {
+  area.x + hair <= x <= area.x + area.width - hair
+    and area.y + hair <= y <= area.y + area.height - hair
+}
