@@ -1,12 +1,12 @@
-// What the page tests share. They all play voyage 7, and read the wall back from its drawing.
+// What the page tests share. Most play voyage 7, and they read the wall back from its drawing.
 import test_tabs { BrowserTab, becomes_true, css, open_tab, wait }
 
 pub const home_risings = [276, 660, 1015, 1369]
 
 pub data DrawnTile { x: F64, y: F64, lightness: F64 }
 
-pub fn open_voyage() -> BrowserTab {
-  tab = open_tab("/?voyage=7")
+pub fn open_voyage(voyage: Int = 7) -> BrowserTab {
+  tab = open_tab("/?voyage={voyage}")
   tab.set_frame_rate(4)
   wait(500ms)
   tab
@@ -77,7 +77,7 @@ pub fn attribute(tab: BrowserTab, target: Str, name: Str) -> Text {
 
 pub fn number(text: Str) -> F64 { text.to_float() else panic("that isn't a number") }
 
-fn point(text: Str) -> (F64, F64) {
+pub fn point(text: Str) -> (F64, F64) {
   (x, some(y)) = text.cut(' ') else panic("a point has two numbers")
   (number(x), number(y))
 }

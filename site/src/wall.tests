@@ -46,6 +46,27 @@ test "refolding moves the tiles, but keeps their order and what's on them" {
   expect drawn_risings(tab, after) == home_risings
 }
 
+test "at every step from the widest fold to the narrowest, the wall reads the same" {
+  set_time_limit(240s)
+  tab = open_voyage()
+  glazes = drawn_tiles(tab).map(tile => tile.lightness)
+  for _ in 0..4 { tab.click("Longer rows") }
+  for halves in reverse 48..=84 {
+    wait(1s)
+    tiles = drawn_tiles(tab)
+    expect tiles.count(tile => tile.y == tiles[0].y) == halves.ceil_div(2)
+    expect tiles.map(tile => tile.lightness) == glazes
+    expect drawn_risings(tab, tiles) == home_risings
+    expect tab.count(css(".plumb")) == if halves == 59 { 1 } else { 0 }
+    for night in [0, 1459, 1460, 1824] {
+      tab.point_at(css(".wall"), tiles[night].x, tiles[night].y)
+      expect attribute(tab, css("#wall"), "aria-valuenow") == "{night}"
+    }
+
+    if halves > 48 { tab.click("Shorter rows") }
+  }
+}
+
 test "the edge stops at the narrowest fold, and Escape undoes the drag" {
   set_time_limit(120s)
   tab = open_voyage()

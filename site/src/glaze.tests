@@ -1,0 +1,50 @@
+import ./atlas
+import ./fold
+import ./helpers { point }
+
+// `look` is a tile's color, or a moon's outline.
+data Mark { x: F64, y: F64, look: Text }
+
+fn marks(path: Str) -> List<Mark> {
+  path.split('M').list()[1..].map(piece => {
+    (place, outline) = piece.cut('m')
+    (x, y) = point(place)
+    Mark { x, y, look: "m{outline else panic("each piece has an outline")}" }
+  })
+}
+
+fn in_reading_order(all: [Mark]) -> List<Mark> {
+  all.sorted_by(mark => (mark.y.ordered_bits(), mark.x.ordered_bits()))
+}
+
+fn painted_tiles(painting: Painting) -> List<Mark> {
+  in_reading_order(painting.coats.flat_map(coat => {
+    color = "{coat.tint}"
+    marks(coat.tiles).map(mark => Mark { ..mark, look: color })
+  }))
+}
+
+test "at each tenth of a night's width, every night is painted in its place, with its own glaze and moon" {
+  set_time_limit(120s)
+  round = Round(atlas.invent(7, :third))
+  all = batches(round)
+  widest = Layout { fold: fold.widest, width: 904.0, height: 520.0 }
+  glazes = painted_tiles(paint(all, widest, 200, 0.0, 0.0)).map(tile => tile.look)
+  turns = List.filled_by(1460, night => round.sighting(night)?.turn else panic("it's in the past"))
+  for width in fold.narrowest..=fold.widest by fold.notch {
+    wall = Layout { ..widest, fold: width }
+    painting = paint(all, wall, 200, 0.0, 0.0)
+    (tiles, moons) = (painted_tiles(painting), in_reading_order(marks(painting.moons)))
+    expect tiles.size == 1825 and moons.size == 1460
+    for night, tile in tiles {
+      expect wall.night_at(tile.x, tile.y) == night and tile.look == glazes[night]
+    }
+
+    outlines =
+      List.filled_by(24, stamp => shapes.lit_moon(wall.short_row() * 0.31, F64(stamp) / 24.0))
+    for night, moon in moons {
+      expect moon.x == tiles[night].x and moon.y == tiles[night].y
+      expect moon.look == outlines[(turns[night] * 24.0).round().to_int_clamped() % 24]
+    }
+  }
+}
