@@ -1,4 +1,5 @@
 import test_tabs { BrowserTab, css, role, wait }
+import ./calendar { day_name }
 import ./helpers {
   click_night, drag_edge, drawn_tiles, open_voyage, point_at_night, race_to, tile_under,
   wait_for_catch,
@@ -30,6 +31,60 @@ test "doing just what the sign says wins five buckets" {
     "You fill 5 buckets!",
     "The palolo rose on 21 October. Here they rise on the first night from 1 October onward when the moon is 22 nights old.",
   ]
+}
+
+// Folds until the plumb line drops, and returns where it meets the one blank tile that's within the
+// sign's dates. This knows only what's on the page.
+fn follow_the_sign(tab: BrowserTab) -> (F64, F64) {
+  for _ in 0..36 {
+    if tab.count(css(".plumb")) == 0 { tab.click("Shorter rows") }
+  }
+
+  days = List.filled_by(365, day => day_name(day))
+  [earliest, latest] = tab.texts(css(".coach strong")).filter_map(date => days.find(date))
+    else panic("the sign gives two dates")
+  bob = tab.bounding_box(css(".bob"))
+  line = bob.x + bob.width / 2.0 - tab.bounding_box(css("#wall")).x
+  tiles = drawn_tiles(tab)
+  half_tile = (tiles[1].x - tiles[0].x) / 2.0
+  under_line =
+    tiles[1460 + earliest..=1460 + latest].filter(tile => tile.x.is_near(line, half_tile))
+  expect under_line.size == 1
+  (line, under_line[0].y)
+}
+
+test "the sign's advice wins on every reef of a voyage, by mouse or by a finger on a phone" {
+  set_time_limit(480s)
+  (voyage, is_phone) = each((-1, false), (49_198, true))
+  tab = open_voyage(voyage)
+  tab.set_reduced_motion(true)
+  if is_phone { tab.resize(360, 740) }
+  for onward in [
+    "Sail on to Plum Shoals",
+    "Sail on to Kettle Bank",
+    "Sail on to Far Indigo",
+    "See the final tally",
+  ] {
+    wait(1s)
+    (x, y) = follow_the_sign(tab)
+    tab.click("Launch the canoes")
+    if is_phone {
+      tab.finger_down(css(".wall"), x, y)
+      tab.finger_up()
+    } else {
+      tab.point_at(css(".wall"), x, y)
+      tab.pointer_down()
+      tab.pointer_up()
+    }
+
+    wait(4500ms)
+    tab.click("Drop anchors")
+    wait_for_catch(tab)
+    expect tab.texts(css(".verdict")) == ["You fill 5 buckets!"]
+    tab.click(onward)
+  }
+
+  expect tab.is_visible("You win, 20 buckets to 0!")
 }
 
 test "time glazes the tiles as far as the rising, and a poor guess loses" {
