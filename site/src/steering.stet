@@ -70,12 +70,17 @@ fn park(side: Side, wanted: Int) {
 }
 
 fn night_under(event: PointerEvent) -> Night? {
+  touched = folding.layout.night_at(event.x, event.y)
+
+  // A late rising is within a fingertip of the first blank tiles, and mustn't keep canoes off them.
+  if game.is_racing and touched is some(night) and night >= calendar.first_blank { return night }
+
   for night in game.reef.past_risings() {
     (x, y) = folding.layout.tile(night).middle()
     if event.touch and (x - event.x).hypot(y - event.y) < fingertip { return night }
   }
 
-  folding.layout.night_at(event.x, event.y)
+  touched
 }
 
 // During a race, the same keys paddle a canoe instead.

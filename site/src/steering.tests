@@ -1,5 +1,5 @@
 import test_tabs { BrowserTab, css, role, wait }
-import ./helpers { click_night, drawn_tiles, open_voyage, point_at_night, wait_for_catch }
+import ./helpers { click_night, drawn_tiles, open_voyage, point_at_night, race_to, wait_for_catch }
 
 with test_tabs
 
@@ -55,6 +55,34 @@ test "two fingers tow two canoes at once, until the touch is interrupted" {
   tab.cancel_touch()
   point_at_night(tab, 1500)
   expect berths(tab) == ["21 October", "1 June"]
+}
+
+test "on a phone, a finger can park on the blank tiles just below a late rising" {
+  set_time_limit(120s)
+  tab = open_voyage()
+  race_to(tab, 1753)
+  tab.click("Sail on to Plum Shoals")
+  tab.resize(360, 740)
+  wait(2s)
+  tab.click("Launch the canoes")
+  tiles = drawn_tiles(tab)
+  for day in 1..=31 {
+    tab.finger_down(css(".wall"), tiles[1459 + day].x, tiles[1459 + day].y)
+    tab.finger_up()
+    expect berths(tab)[0] == "{day} January"
+  }
+}
+
+test "nobody can paddle while a dialog has stopped the clock" {
+  set_time_limit(120s)
+  tab = race_a_friend()
+  tab.press("d")
+  for button in ["How to play", "Play Rufus"] {
+    tab.click(button)
+    for key in ["d", "right", "escape"] { tab.press(key) }
+    wait(1s)
+    expect berths(tab) == ["3 July", "paddling out"]
+  }
 }
 
 test "friends have their own keys, and one canoe hops over the other" {
