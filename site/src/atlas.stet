@@ -105,7 +105,6 @@ fn shuffled_spares(voyage: Int) -> List<ClearReef> {
   claim never panics
   claim terminates
 
-  prove have_moons_of_their_own(strange_spares)
   var rng = random.new(voyage)
   rng.sample(strange_spares, Leg.all.size)
 }
@@ -156,7 +155,6 @@ fn closest_pair(reef: Reef, width: Fold) -> Int {
   min(b - a, min(c - b, d - c))
 }
 
-// The fold that solved one reef is no help at the next.
 pub proof fn each_leg_has_its_own_moon(voyage: Int, a: Leg, b: Leg) {
   require a != b
 

@@ -121,14 +121,24 @@ pub fn Reef.plumb_line(self) -> Int {
     like_moons_line_up(@rule.moon, @rule.rising(year), @next_rising())
   }
 
+  // The past risings are less than a tile from each other too.
+  prove every a in 0..past_years {
+    every b in 0..past_years {
+      offset_of(@rule.rising(a), @month()) - offset_of(@rule.rising(b), @month()) < slivers
+    }
+  } by {
+    like_moons_line_up(@rule.moon, @rule.rising(a), @rule.rising(b))
+  }
+
   middle_of_column(past_span(@rule, night => offset_of(night, @month())))
 }
 
 // On a wall that's folded at the lunar month, moons of one age are less than a tile apart.
 proof fn like_moons_line_up(sky: Moon, a: Night, b: Night) {
-  require sky.age(a) == sky.age(b) and margin <= offset_of(b, sky.month) <= sky.month - margin
+  require sky.age(a) == sky.age(b) and slivers <= offset_of(b, sky.month) <= sky.month - slivers
   claim (offset_of(a, sky.month) - offset_of(b, sky.month)).abs() < slivers
 
+  // The moon's phase is its tile's offset, shifted by the head start.
   prove sky.phase(b) == (offset_of(b, sky.month) + sky.head_start) % sky.month
 }
 

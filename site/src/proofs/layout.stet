@@ -4,8 +4,6 @@ part of layout
 proof fn rows_stack(upper: Int, lower: Int, height: F64) {
   require -60 <= upper < lower <= 60 and 1.0 <= height <= 10_000.0
   claim F64(upper) * height + height <= F64(lower) * height + 1e-6
-
-  prove F64(upper) + 1.0 <= F64(lower)
 }
 
 proof fn finds_the_column(layout: Layout, offset: Int, x: F64) {
@@ -13,10 +11,9 @@ proof fn finds_the_column(layout: Layout, offset: Int, x: F64) {
   require layout.x_of(offset) + hair <= x <= layout.x_of(offset) + layout.tile_width() - hair
   claim offset <= layout.slivers_in(x - gutter) < offset + slivers
 
-  prove 1.0 <= layout.tile_width() <= 10_000.0
-  prove 0.0 <= x <= 1_000_000.0
-
   across = (x - gutter) / layout.tile_width() * F64(slivers)
+
+  // A hair is far more than the rounding, so the point is still within the tile's slivers.
   prove F64(offset) + 1e-5 <= across <= F64(offset) + 1000.0 - 1e-5
   rounds_down(across, offset, offset + slivers)
 }
@@ -38,6 +35,4 @@ proof fn finds_the_row(top: F64, rows_above: Int, rows_down: Int, height: F64, y
 proof fn rounds_down(number: F64, least: Int, limit: Int) {
   require 0 <= least <= limit <= 100_000 and F64(least) <= number < F64(limit)
   claim least <= whole(number) < limit
-
-  prove 0.0 <= number <= 100_000.0
 }
