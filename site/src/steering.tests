@@ -57,6 +57,42 @@ test "two fingers tow two canoes at once, until the touch is interrupted" {
   expect berths(tab) == ["21 October", "1 June"]
 }
 
+test "a friend who lifts a finger and touches again doesn't take the canoe that's being towed" {
+  set_time_limit(120s)
+  tab = race_a_friend()
+  tiles = drawn_tiles(tab)
+  tab.finger_down(css(".wall"), tiles[1700].x, tiles[1700].y, finger: 1)
+  tab.finger_down(css(".wall"), tiles[1753].x, tiles[1753].y, finger: 2)
+  tab.finger_up(finger: 1)
+  tab.finger_down(css(".wall"), tiles[1600].x, tiles[1600].y, finger: 1)
+  expect berths(tab) == ["21 May", "21 October"]
+
+  // There's no canoe left for a third finger.
+  tab.finger_down(css(".wall"), tiles[1500].x, tiles[1500].y, finger: 3)
+  expect berths(tab) == ["21 May", "21 October"]
+}
+
+test "two fingers that slide down from the past tow a canoe each" {
+  set_time_limit(120s)
+  tab = race_a_friend()
+  tiles = drawn_tiles(tab)
+  tab.finger_down(css(".wall"), tiles[1300].x, tiles[1300].y, finger: 1)
+  tab.finger_down(css(".wall"), tiles[1313].x, tiles[1313].y, finger: 2)
+  tab.finger_move(css(".wall"), tiles[1700].x, tiles[1700].y, finger: 1)
+  tab.finger_move(css(".wall"), tiles[1753].x, tiles[1753].y, finger: 2)
+  expect berths(tab) == ["29 August", "21 October"]
+}
+
+test "against Rufus, a thumb that rests on the wall doesn't stop a finger from parking" {
+  set_time_limit(120s)
+  tab = open_voyage()
+  tab.click("Launch the canoes")
+  tiles = drawn_tiles(tab)
+  tab.finger_down(css(".wall"), tiles[800].x, tiles[800].y, finger: 1)
+  tab.finger_down(css(".wall"), tiles[1753].x, tiles[1753].y, finger: 2)
+  expect berths(tab) == ["21 October", "paddling out"]
+}
+
 test "on a phone, a finger can park on the blank tiles just below a late rising" {
   set_time_limit(120s)
   tab = open_voyage()
