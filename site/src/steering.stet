@@ -4,6 +4,7 @@ import ./folding
 import ./game
 import ./scoring { Side }
 import ./scrubbing
+import ./towing
 
 pub type Direction = left | right | up | down
 
@@ -30,11 +31,17 @@ pub live turn: Side = match Side.all.filter(side => game.round.canoes.at(side) i
 
 pub fn press(event: PointerEvent) {
   if game.is_racing and event.button == 0 {
-    @last_towed = canoe_to_pick_up(night_under(event)) else @turn
-    @tows[event.id] = @last_towed
+    grab(event.id, canoe_to_pick_up(night_under(event)) else @turn)
   }
 
   point(event)
+}
+
+fn grab(pointer: Int, wanted: Side) {
+  _ = @tows.swap_remove(pointer)
+  side = towing.canoe_for(wanted, @tows.values(), game.current.rival) else return
+  @tows[pointer] = side
+  @last_towed = side
 }
 
 fn canoe_to_pick_up(night: Night?) -> Side? {
