@@ -15,5 +15,6 @@ pub fn canoe_for(wanted: Side, held: [Side], rival: Rival) -> Side? {
   // Against Rufus, all the fingers are one player's, so they can share.
   claim if rival == :neighbor or not held.has(wanted) { result == some(wanted) }
 
-  wanted
+  if rival == :neighbor { return wanted }
+  [wanted, wanted.other()].first_where(side => not held.has(side))
 }
