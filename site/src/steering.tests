@@ -93,6 +93,17 @@ test "against Rufus, a thumb that rests on the wall doesn't stop a finger from p
   expect berths(tab) == ["21 October", "paddling out"]
 }
 
+// If the browser's own menu opens over a press, the page never hears the button come up.
+test "a canoe stops following the mouse once the browser has taken the press away" {
+  set_time_limit(120s)
+  tab = race_a_friend()
+  point_at_night(tab, 1753)
+  tab.pointer_down()
+  tab.fire_event(css("#wall"), "lostpointercapture")
+  point_at_night(tab, 1500)
+  expect berths(tab) == ["21 October", "paddling out"]
+}
+
 test "on a phone, a finger can park on the blank tiles just below a late rising" {
   set_time_limit(120s)
   tab = open_voyage()
