@@ -28,6 +28,7 @@ pub view Wall() {
       on.pointerdown={steering.press(event)}
       on.pointerup={steering.release(event)}
       on.pointercancel={steering.release(event)}
+      on.lostpointercapture={steering.release(event)}
       on.pointermove={steering.point(event)}
       on.keydown.left.prevent={steering.scrub(:left)}
       on.keydown.right.prevent={steering.scrub(:right)}
