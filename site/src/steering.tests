@@ -132,6 +132,24 @@ test "nobody can paddle while a dialog has stopped the clock" {
   }
 }
 
+test "a canoe that was being towed stays put while a dialog has stopped the clock" {
+  set_time_limit(120s)
+  tab = race_a_friend()
+  (wall, tile) = (tab.bounding_box(css(".wall")), drawn_tiles(tab)[1753])
+  point_at_night(tab, 1700)
+  tab.pointer_down()
+  tab.press_in(each("How to play", "Play Rufus"), "enter")
+  wait(1s)
+
+  // A test can't name the wall while it's behind a dialog, so this measures from the dialog.
+  dialog = tab.bounding_box(css("dialog"))
+  tab.point_at(css("dialog"), wall.x + tile.x - dialog.x, wall.y + tile.y - dialog.y)
+  tab.pointer_up()
+  tab.press("escape")
+  expect berths(tab) == ["29 August", "paddling out"]
+  expect tab.texts(css(".cursor text")) == ["21 October"]
+}
+
 test "friends have their own keys, and one canoe hops over the other" {
   set_time_limit(120s)
   tab = race_a_friend()
