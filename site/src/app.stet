@@ -8,7 +8,11 @@ import ./logbook { Logbook }
 import ./scoreboard { Scoreboard }
 import ./sound
 import ./toolbar { Toolbar }
+import ./voyage { Voyage }
 import ./wall { Wall }
+
+// No pointer, key or button can get round `game.park`, which minds the clock.
+claim never uses Voyage.park except [game.park]
 
 view Page() {
   <main

@@ -22,7 +22,12 @@ fn random_number() -> Int { Random.below(1_000_000) }
 
 pub fn launch() { @current.launch() }
 
-pub fn park(side: Side, night: NextYearNight) { @current.park(side, night) }
+pub fn park(side: Side, night: NextYearNight) {
+  // Nobody gets to paddle in time that isn't being counted.
+  claim before Voyage.park(_, _, _) { last is_clock_stopped() returned false }
+
+  @current.park(side, night)
+}
 
 pub fn drop_anchors() { @current.drop_anchors() }
 
@@ -34,6 +39,8 @@ pub fn start_over(rival: Rival) {
 }
 
 pub fn set_paused(should_pause: Bool) { @is_paused = should_pause }
+
+fn is_clock_stopped() -> Bool { @is_paused }
 
 task count_seconds {
   run while (@stage == :studying or @is_racing) and not @is_paused
