@@ -26,7 +26,7 @@ pub fn park(side: Side, night: NextYearNight) {
   // Nobody gets to paddle in time that isn't being counted.
   claim before Voyage.park(_, _, _) { last is_clock_stopped() returned false }
 
-  @current.park(side, night)
+  if not is_clock_stopped() { @current.park(side, night) }
 }
 
 pub fn drop_anchors() { @current.drop_anchors() }

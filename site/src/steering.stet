@@ -72,7 +72,7 @@ pub fn paddle(side: Side, direction: Direction) {
 fn park(side: Side, wanted: Int) {
   night = NextYearNight.of(wanted) else return
   game.park(side, night)
-  @refused = if game.round.canoes.at(side) == night { none } else { night }
+  @refused = if game.round.canoes.at(side.other()) == night { night } else { none }
   scrubbing.pick(night)
 }
 
