@@ -6,8 +6,9 @@ import ./voyage { Rival, Voyage }
 
 pub var current = Voyage(linked_number() else random_number(), :neighbor)
 
-// The clock stops while a dialog covers the wall.
+// The clock stops while a dialog covers the wall, or the tab is hidden.
 var is_paused = false
+var is_hidden = false
 
 pub live round = @current.round
 pub live reef = @round.reef
@@ -40,15 +41,33 @@ pub fn start_over(rival: Rival) {
 
 pub fn set_paused(should_pause: Bool) { @is_paused = should_pause }
 
-fn is_clock_stopped() -> Bool { @is_paused }
+fn is_clock_stopped() -> Bool { @is_paused or @is_hidden }
+
+task watch_the_tab {
+  loop {
+    @is_hidden = not Window.is_visible()
+    await Window.wait_for(["visibilitychange"])
+  }
+}
 
 task count_seconds {
-  run while (@stage == :studying or @is_racing) and not @is_paused
+  run while @stage == :studying or @is_racing
   restart on @is_racing
 
   loop {
-    await sleep(1s)
-    if Window.is_visible() { @current.pass_second() }
+    await let_clock_run(1s)
+    @current.pass_second()
+  }
+}
+
+// Waits until the clock has run for this long in all, however often it stops.
+fn let_clock_run(time: Duration) {
+  var left = time
+  while left > 0s {
+    await until not is_clock_stopped()
+    start = Clock.monotonic()
+    await race(() => await sleep(left), () => { await until is_clock_stopped() })
+    left -= Clock.monotonic() - start
   }
 }
 
