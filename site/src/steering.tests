@@ -1,5 +1,7 @@
 import test_tabs { BrowserTab, css, role, wait }
-import ./helpers { click_night, drawn_tiles, open_voyage, point_at_night, race_to, wait_for_catch }
+import ./helpers {
+  click_night, drag_edge, drawn_tiles, open_voyage, point_at_night, race_to, wait_for_catch,
+}
 
 with test_tabs
 
@@ -158,6 +160,14 @@ test "friends have their own keys, and one canoe hops over the other" {
   expect berths(tab) == ["3 July", "4 July"]
   for key in ["d", "s", "up"] { tab.press(key) }
   expect berths(tab) == ["14 August", "25 May"]
+}
+
+test "Taro can paddle while Mango is dragging the wall's edge" {
+  set_time_limit(120s)
+  tab = race_a_friend()
+  drag_edge(tab, -3.0)
+  tab.press("right")
+  expect berths(tab) == ["paddling out", "3 July"] and tab.is_visible("37.0 nights a row")
 }
 
 test "changing rivals in the middle of a race asks first, and stops the clock meanwhile" {
