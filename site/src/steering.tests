@@ -170,6 +170,31 @@ test "Taro can paddle while Mango is dragging the wall's edge" {
   expect berths(tab) == ["paddling out", "3 July"] and tab.is_visible("37.0 nights a row")
 }
 
+test "all eight keys paddle, whichever control the pointer is holding or has just let go of" {
+  set_time_limit(240s)
+  tab = race_a_friend()
+  click_night(tab, 1600)
+  click_night(tab, 1700)
+  for control in [css(".handle"), "Mute", "4 October, year 1", css(".coach h3"), css("#wall")] {
+    tab.hover(control)
+    tab.pointer_down()
+    expect_keys_to_paddle(tab)
+    tab.pointer_up()
+    expect_keys_to_paddle(tab)
+    tab.finger_down(control, 12.0, 12.0)
+    tab.cancel_touch()
+    expect_keys_to_paddle(tab)
+  }
+}
+
+// Takes each canoe round a square, and back to where it was.
+fn expect_keys_to_paddle(tab: BrowserTab) {
+  for key in ["d", "s", "right", "down"] { tab.press(key) }
+  expect berths(tab) == ["1 July", "9 October"]
+  for key in ["a", "w", "left", "up"] { tab.press(key) }
+  expect berths(tab) == ["21 May", "29 August"]
+}
+
 test "changing rivals in the middle of a race asks first, and stops the clock meanwhile" {
   set_time_limit(120s)
   tab = race_a_friend()
