@@ -147,6 +147,9 @@ test "refolding in the middle of a race leaves a canoe on its night" {
   tab.press_in(css(".handle"), "right")
   wait(2s)
   expect own_canoe(tab) == 1701 and tab.is_visible("34.5 nights a row")
+  tab.press("right")
+  wait(2s)
+  expect own_canoe(tab) == 1701 and tab.is_visible("35.0 nights a row")
 }
 
 test "the clock waits while the tab is hidden" {
