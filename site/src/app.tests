@@ -53,6 +53,15 @@ test "the page fits a phone, even at the widest fold" {
   expect button.y + button.height < 740.0
 }
 
+test "the question before starting over is clear of its warning" {
+  set_time_limit(120s)
+  tab = open_voyage()
+  tab.click("Launch the canoes")
+  tab.click("Play a friend")
+  wait(1s)
+  expect not tab.bounding_box(css("dialog h2")).overlaps(tab.bounding_box(css("dialog p")))
+}
+
 test "the sound stays muted after a reload" {
   set_time_limit(120s)
   tab = open_voyage()
