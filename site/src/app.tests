@@ -1,5 +1,5 @@
 import test_tabs { css, open_tab, role, wait }
-import ./helpers { drag_edge, open_voyage }
+import ./helpers { drag_edge, expect_a_tidy_dialog, open_voyage }
 
 with test_tabs
 
@@ -60,6 +60,14 @@ test "the question before starting over is clear of its warning" {
   tab.click("Play a friend")
   wait(1s)
   expect not tab.bounding_box(css("dialog h2")).overlaps(tab.bounding_box(css("dialog p")))
+}
+
+test "the toolbar's dialogs are tidy, on a phone and on a desk" {
+  set_time_limit(120s)
+  tab = open_voyage()
+  tab.click("Launch the canoes")
+  tab.click(each("How to play", "Play a friend"))
+  expect_a_tidy_dialog(tab)
 }
 
 test "the sound stays muted after a reload" {

@@ -71,6 +71,17 @@ pub fn tile_under(tab: BrowserTab, tiles: [DrawnTile], selector: Str) -> Int? {
   tiles.find_where(tile => tile.x.is_near(x, 0.1) and tile.y.is_near(y, 0.1))
 }
 
+// The open dialog's parts stand one below another, and none spills out at the side.
+pub fn expect_a_tidy_dialog(tab: BrowserTab) {
+  for (width, height) in [(360, 740), (1280, 800)] {
+    tab.resize(width, height)
+    wait(1s)
+    boxes = tab.bounding_boxes(css("dialog > :is(h2, p, ol, div, footer)"))
+    for i in 1..boxes.size { expect boxes[i - 1].y + boxes[i - 1].height <= boxes[i].y }
+    expect not tab.overflows_horizontally(css("dialog"))
+  }
+}
+
 pub fn attribute(tab: BrowserTab, target: Str, name: Str) -> Text {
   tab.attribute(target, name) else panic("the attribute is missing")
 }

@@ -1,5 +1,5 @@
 import test_tabs { css, role, wait }
-import ./helpers { drawn_tiles, open_voyage, race_to, tile_under }
+import ./helpers { drawn_tiles, expect_a_tidy_dialog, open_voyage, race_to, tile_under }
 
 with test_tabs
 
@@ -20,6 +20,7 @@ test "a whole voyage ends in a tally of its four reefs, and another can begin" {
   expect tab.texts(css("td:nth-child(3)"))
     == ["5 (spot on)", "4 (1 night late)", "0 (100 nights early)", "2 (5 nights early)"]
   expect tab.texts(css("td:nth-child(4)")).map(cell => cell.first_bytes(1)) == ["0", "0", "1", "0"]
+  expect_a_tidy_dialog(tab)
 
   tab.click("Sail again")
   expect tab.count(role(:dialog)) == 0 and tab.is_visible("Reef 1 of 4")
