@@ -54,6 +54,7 @@ h1 em { color: var(--mint); }
 .shore button:not(.primary, .plain):enabled:hover { background: #f8e9c4; }
 
 dialog { background: var(--enamel); color: var(--ink); }
+.confirm h2 { margin-bottom: 1rem; }
 
 aside { display: flex; flex-direction: column; gap: 0.8rem; padding-top: 0.3rem; }
 
