@@ -7,9 +7,12 @@ import ./lagoon { Lagoon }
 import ./logbook { Logbook }
 import ./scoreboard { Scoreboard }
 import ./sound
+import ./speaker { Speaker, WebAudio }
 import ./toolbar { Toolbar }
 import ./voyage { Voyage }
 import ./wall { Wall }
+
+with Speaker = WebAudio {}
 
 // No pointer, key or button can get round `game.park`, which minds the clock.
 claim never uses Voyage.park except [game.park]

@@ -1,34 +1,19 @@
 // The page's sounds. Each follows a change of state, so the rest of the page needn't know of them.
-import browser
 import storage
 import ./folding
 import ./game
 import ./scrubbing
-
-// A browser allows sound only after a click or a key press, so this is made at the first of those.
-var audio: AudioContext? = none
+import ./speaker { Note, Speaker }
 
 live muting = storage.slot("muted", false)
 pub live is_muted = @muting.value
 
 pub fn toggle() { @muting.set(not @is_muted) }
 
-pub fn wake() {
-  if @audio is none and window.supports("AudioContext") { @audio = AudioContext() }
-}
+pub fn wake() { Speaker.wake() }
 
 fn pluck(frequency: F64, delay: F64, length: F64, loudness: F64) {
-  if @is_muted { return }
-  context = @audio else return
-  start = context.current_time + delay
-  tone = OscillatorNode(context, frequency: frequency, type: :triangle)
-  volume = GainNode(context)
-  volume.gain.set_value_at_time(loudness, start)
-  volume.gain.exponential_ramp_to_value_at_time(0.001, start + length)
-  tone.connect(volume)
-  volume.connect(context.destination)
-  tone.start(start)
-  tone.stop(start + length)
+  if not @is_muted { Speaker.play(Note { frequency, delay, length, loudness }) }
 }
 
 // The notes are in semitones from the C above middle C, and are `gap` seconds apart.

@@ -1,0 +1,40 @@
+import test_tabs { wait }
+import ./helpers { click_night, open_voyage, point_at_night, race_to }
+
+with test_tabs, Speaker = FakeSpeaker {}
+
+type FakeSpeaker {}
+
+FakeSpeaker is Speaker {
+  fn wake(self) {}
+
+  fn play(self, _note: Note) {}
+}
+
+// The frequencies of the notes that are played during some steps.
+fn listen(steps: fn()) -> List<F64> {
+  before = Speaker.play.calls.size
+  steps()
+  Speaker.play.calls[before..].map(call => call.args.note.frequency)
+}
+
+test "a past rising bubbles, but next year's sounds just like the night beside it" {
+  set_time_limit(120s)
+  tab = open_voyage()
+  click_night(tab, 0)
+  expect listen(() => point_at_night(tab, 660)).size == 8
+  expect listen(() => point_at_night(tab, 1753)).is_empty()
+  tab.click("Launch the canoes")
+  expect listen(() => click_night(tab, 1752)) == [175.0]
+  expect listen(() => click_night(tab, 1753)) == [175.0]
+}
+
+test "a muted page plays nothing, from the first fold to the catch" {
+  set_time_limit(120s)
+  tab = open_voyage()
+  tab.click("Mute")
+  tab.click("Shorter rows")
+  race_to(tab, 1753)
+  wait(2s)
+  expect Speaker.play.calls.size == 0
+}
