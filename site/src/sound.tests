@@ -1,12 +1,15 @@
-import test_tabs { wait }
+import test_tabs { css, wait }
 import ./helpers { click_night, open_voyage, point_at_night, race_to }
 
 with test_tabs, Speaker = FakeSpeaker {}
 
-type FakeSpeaker {}
+// The browser refuses to wake it this many times.
+shared type FakeSpeaker { refusals: Int = 0, wakings: Int = 0 }
 
 FakeSpeaker is Speaker {
-  fn wake(self) {}
+  fn wake(edit self) { @wakings += 1 }
+
+  fn is_awake(self) -> Bool { @wakings > @refusals }
 
   fn play(self, _note: Note) {}
 }
@@ -37,4 +40,18 @@ test "a muted page plays nothing, from the first fold to the catch" {
   race_to(tab, 1753)
   wait(2s)
   expect Speaker.play.calls.size == 0
+}
+
+// A browser allows sound when the first finger lifts, and not when it lands.
+test "a first drag by finger saves up no clatter, and there's sound once the finger lifts"
+    with Speaker = FakeSpeaker { refusals: 1 } {
+  set_time_limit(120s)
+  tab = open_voyage()
+  tab.finger_down(css(".handle"), 5.0, 50.0)
+  tab.finger_move(css(".wall"), 600.0, 50.0)
+  wait(5s)
+  expect Speaker.play.calls.size == 0
+  tab.finger_up()
+  point_at_night(tab, 0)
+  expect listen(() => point_at_night(tab, 660)).size == 8
 }

@@ -6,6 +6,7 @@ pub data Note { frequency: F64, delay: F64, length: F64, loudness: F64 }
 
 pub port Speaker {
   wake()
+  is_awake() -> Bool
   play(note: Note)
 }
 
@@ -18,6 +19,8 @@ pub WebAudio is Speaker {
   fn wake(self) {
     if speaker.audio is none and window.supports("AudioContext") { speaker.audio = AudioContext() }
   }
+
+  fn is_awake(self) -> Bool { speaker.audio?.state == :running }
 
   fn play(self, note: Note) {
     context = speaker.audio else return
