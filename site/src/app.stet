@@ -17,6 +17,9 @@ with Speaker = WebAudio {}
 // No pointer, key or button can get round `game.park`, which minds the clock.
 claim never uses Voyage.park except [game.park]
 
+// Every note goes through `sound.pluck`, which minds the mute button and the speaker.
+claim never uses Speaker.play except [sound.pluck]
+
 view Page() {
   <main
     class="light"

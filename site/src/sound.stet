@@ -13,6 +13,9 @@ pub fn toggle() { @muting.set(not @is_muted) }
 pub fn wake() { Speaker.wake() }
 
 fn pluck(frequency: F64, delay: F64, length: F64, loudness: F64) {
+  // A speaker that's asleep would save its notes up, and play them all at once when it woke.
+  claim before Speaker.play(_) { last Speaker.is_awake() returned true }
+
   if not @is_muted { Speaker.play(Note { frequency, delay, length, loudness }) }
 }
 
