@@ -24,6 +24,7 @@ view Page() {
   <main
     class="light"
     on.pointerdown={sound.wake()}
+    on.pointerup={sound.wake()}
     on.keyup={sound.wake()}
     on.keydown={keys.press(event)}
   >

@@ -16,7 +16,9 @@ fn pluck(frequency: F64, delay: F64, length: F64, loudness: F64) {
   // A speaker that's asleep would save its notes up, and play them all at once when it woke.
   claim before Speaker.play(_) { last Speaker.is_awake() returned true }
 
-  if not @is_muted { Speaker.play(Note { frequency, delay, length, loudness }) }
+  if not @is_muted and Speaker.is_awake() {
+    Speaker.play(Note { frequency, delay, length, loudness })
+  }
 }
 
 // The notes are in semitones from the C above middle C, and are `gap` seconds apart.

@@ -18,6 +18,7 @@ pub WebAudio is Speaker {
   // A browser allows sound only after a click or a key press, so this is called at each of those.
   fn wake(self) {
     if speaker.audio is none and window.supports("AudioContext") { speaker.audio = AudioContext() }
+    if speaker.audio is some(context) and context.state != :running { resume(context) }
   }
 
   fn is_awake(self) -> Bool { speaker.audio?.state == :running }
@@ -34,4 +35,12 @@ pub WebAudio is Speaker {
     tone.start(start)
     tone.stop(start + note.length)
   }
+}
+
+action resume(context: AudioContext) {
+  // A try that comes too early stays unanswered, and mustn't hold up the next.
+  restart if running
+
+  // The game goes on in silence if the device has no sound to give.
+  _ = await context.resume() catch _ { return }
 }
