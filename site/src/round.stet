@@ -35,6 +35,7 @@ pub fn Round.new(reef: Reef) -> Round {
 pub data Sighting { age: Int, turn: F64, light: F64, shape: Text, has_risen: Bool }
 
 pub fn Round.sighting(self, night: Night) -> Sighting? {
+  claim never panics
   claim (result is none) == (night > @today)
   claim if result is some(seen) {
     seen.has_risen == (night == @reef.secret_rule().rising(calendar.year_of(night)))

@@ -10,8 +10,10 @@ test "a whole voyage ends in a tally of its four reefs, and another can begin" {
   tab.click("Sail on to Plum Shoals")
   race_to(tab, 1792)
   tab.click("Sail on to Kettle Bank")
+  expect tab.is_visible("12 seconds to park")
   race_to(tab, 1523)
   tab.click("Sail on to Far Indigo")
+  expect tab.is_visible("10 seconds to park")
   race_to(tab, 1643)
   tab.click("See the final tally")
   expect tab.is_visible("You win, 11 buckets to 1!")

@@ -45,7 +45,11 @@ pub type Voyage {
     @hauls() == old @hauls() and every side: Side { @total(side) == (old self).total(side) }
   }
 
+// On every reef there's still time to answer Rufus's move.
+claim every leg: Leg { leg.seconds >= neighbor.paddling_seconds + 5 }
+
 pub fn Voyage.new(number: Int, rival: Rival) -> Voyage {
+  claim never panics
   claim result.number == number and result.rival == rival
   claim result.hauls().is_empty() and result.round.stage == :studying
   claim result.round.reef == atlas.invent(number, :home)
@@ -90,6 +94,7 @@ pub fn Voyage.hauls(self) -> List<Haul> {
 }
 
 pub fn Voyage.total(self, side: Side) -> Int {
+  claim never panics
   claim 0 <= result <= 5 * @hauls().size
 
   @hauls().sum(haul => haul.buckets(side))
@@ -97,6 +102,7 @@ pub fn Voyage.total(self, side: Side) -> Int {
 
 // Both paddlers lead if they're level.
 pub fn Voyage.leaders(self) -> List<Side> {
+  claim never panics
   claim if @total(:mango) > @total(:taro) { result == [:mango] }
   claim if @total(:mango) < @total(:taro) { result == [:taro] }
   claim if @total(:mango) == @total(:taro) { result == [:mango, :taro] }
@@ -109,6 +115,7 @@ pub fn Voyage.next_leg(self) -> Leg? { Leg.all.get(Int(@leg) + 1) }
 pub fn Voyage.is_steered_by_hand(self, side: Side) -> Bool { side == :mango or @rival == :friend }
 
 pub fn Voyage.launch(edit self) {
+  claim never panics
   claim if old @round.stage == :studying {
     @round.stage == :racing(@leg.seconds)
   } else {
@@ -119,6 +126,8 @@ pub fn Voyage.launch(edit self) {
 }
 
 pub fn Voyage.park(edit self, side: Side, night: NextYearNight) {
+  claim never panics
+
   // A player gets any free tile while the clock runs, but can't steer Rufus.
   spec is_allowed = old @round.stage is :racing(_)
     and old @round.canoes.at(side.other()) != some(night)
@@ -131,6 +140,7 @@ pub fn Voyage.park(edit self, side: Side, night: NextYearNight) {
 }
 
 pub fn Voyage.drop_anchors(edit self) {
+  claim never panics
   spec is_ready = old @round.stage is :racing(_) and old @round.are_both_parked()
   claim if is_ready { @round.stage == :sweeping } else { identical(self, old self) }
 
@@ -138,6 +148,7 @@ pub fn Voyage.drop_anchors(edit self) {
 }
 
 pub fn Voyage.pass_night(edit self) {
+  claim never panics
   claim if old @round.stage == :sweeping {
     @round.today == old @round.today + 1
   } else {
@@ -165,6 +176,7 @@ pub fn Voyage.pass_night(edit self) {
 }
 
 pub fn Voyage.pass_second(edit self) {
+  claim never panics except [Voyage.study]
   claim match old @round.stage {
     :racing(1) => @round.stage == :sweeping
     :racing(before) => @round.stage is :racing(after) and after == before - 1
@@ -181,7 +193,14 @@ pub fn Voyage.pass_second(edit self) {
       and @hunch().least_miss <= (berth - @round.reef.next_rising()).abs() <= @hunch().most_miss + 1
   }
 
-  if @round.stage == :studying { @seconds_studied += 1 }
+  // Whatever the hunches' table says, he leaves the very night free unless he's sure, and anyone
+  // within a week beats him at home, or when he's bluffing.
+  claim if @round.canoes != old @round.canoes and @round.canoes.at(:taro) is some(berth) {
+    miss = (berth - @round.reef.next_rising()).abs()
+    (miss > 0 or @hunch() == :sure) and if @leg == :home or @hunch() == :lost { miss > 7 }
+  }
+
+  if @round.stage == :studying { @study() }
 
   // Rufus arrives as the last of his paddling seconds runs out.
   arrival = @leg.seconds - neighbor.paddling_seconds + 1
@@ -191,6 +210,9 @@ pub fn Voyage.pass_second(edit self) {
 
   @round.count_down()
 }
+
+// This count would take billions of years to overflow.
+fn Voyage.study(edit self) { @seconds_studied += 1 }
 
 fn Voyage.neighbors_choice(self) -> NextYearNight {
   // The first streams of the voyage's number invent its reefs.
@@ -205,6 +227,8 @@ fn Voyage.neighbors_choice(self) -> NextYearNight {
 
 // Does nothing until the catch is landed, or on the last reef.
 pub fn Voyage.sail_on(edit self) {
+  claim never panics
+
   // No bucket is lost on the way, and none is counted twice.
   claim @hauls() == old @hauls()
   claim if old @round.stage == :landed and old @leg != :last {
