@@ -8,8 +8,10 @@ limits site
   only site/src/round, site/src/voyage may use site/src/reef.Reef.secret_rule
   only site/src/round, site/src/voyage may use site/src/reef.Reef.next_rising
 
-  // Nor can a view peek by running a copy of the game forward.
+  // Nor can a view peek by running a copy of the game forward, to the rising or to Rufus's move.
   only site/src/voyage may use site/src/round.Round.pass_night
+  only site/src/voyage may use site/src/round.Round.count_down
   only site/src/game may use site/src/voyage.Voyage.pass_night
+  only site/src/game may use site/src/voyage.Voyage.pass_second
 
 ui site/
