@@ -9,7 +9,7 @@ pub const widest = 42 * slivers
 // The wall's edge rests on tenths of a night, unless it has snapped to the lunar month.
 pub const notch = slivers / 10
 
-// How far a button or a key moves the wall's edge.
+// How far a button moves the wall's edge. A key moves it this far to the nearest pixel.
 pub const step = slivers / 2
 
 // The wall snaps to the lunar month from this far away.

@@ -91,6 +91,26 @@ test "the buttons and the arrow keys step into the column and out of it" {
   expect tab.is_visible("29.5 nights a row")
 }
 
+// The divider moves by whole pixels, so on a narrow wall a key's step isn't just half a night.
+test "on a narrow wall too, the edge's keys meet the lunar month from both sides and leave it" {
+  set_time_limit(120s)
+  tab = open_voyage()
+  (width, first_step) = each((360, "39.6 nights a row"), (450, "39.4 nights a row"))
+  tab.resize(width, 1400)
+  wait(1s)
+  tab.press_in(css(".handle"), "left")
+  expect tab.is_visible(first_step)
+  for key in ["left", "right"] {
+    var meetings = 0
+    for _ in 0..30 {
+      tab.press(key)
+      if attribute(tab, css(".handle"), "aria-valuenow") == "29530" { meetings += 1 }
+    }
+
+    expect meetings == 1
+  }
+}
+
 test "each month's name is on its first blank tile" {
   set_time_limit(120s)
   tab = open_voyage()
