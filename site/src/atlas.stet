@@ -22,8 +22,8 @@ const home_month = 29_530
 // as the page is built, so a bad one can't reach a player.
 const home_spare = spare_reef(home_month, Month.october.first_day)
 
-// None of these months goes evenly into a year, so the risings jump about the calendar, and the
-// date alone won't find them.
+// None of these months goes evenly into a year, so the risings jump about the calendar. But 31.73
+// nights go almost evenly into two years, so under that moon the dates alone give the night away.
 const strange_spares: List<ClearReef> = [
   spare_reef(26_870, 70), spare_reef(27_130, 140), spare_reef(27_270, 200), spare_reef(31_470, 110),
   spare_reef(31_730, 210), spare_reef(32_070, 260), spare_reef(34_430, 180),
