@@ -1,4 +1,6 @@
-import ./calendar { month_of }
+import codec
+import sha256
+import ./calendar { date, month_of }
 
 test "at home, the palolo always rise in October" (voyage: Int) {
   home = invent(voyage, :home)
@@ -49,4 +51,29 @@ test "under each moon, over one draw in twenty is fair" {
 
     expect fair > 50
   }
+}
+
+fn next_dates(voyage: Int) -> List<Text> {
+  Leg.all.map(leg => date(invent(voyage, leg).next_rising()))
+}
+
+// People have links to these reefs, so the digest must never be brought up to date.
+test "an old link gives the reefs that it always did, under each moon that's been kept" {
+  set_time_limit(120s)
+  expect next_dates(7) == ["21 October", "28 November", "13 June", "8 July"]
+  expect next_dates(1) is ["16 October", _, "31 July", "11 September"]
+
+  kept_months = [29_530, 26_870, 27_130, 27_270, 31_470, 32_070, 34_430, 34_870]
+  var lines = List<Text>()
+  for voyage in 0..200 {
+    for leg in Leg.all {
+      Rule { moon: sky, age, opening } = invent(voyage, leg).secret_rule()
+      if kept_months.has(sky.month) {
+        lines.push("{voyage} {leg.name} {sky.month} {sky.head_start} {age} {opening}")
+      }
+    }
+  }
+
+  expect lines.size == 732
+  expect codec.hex(sha256.sha256(lines.join("\n"))[..8]) == "b2e25ab400345d9c"
 }
