@@ -77,3 +77,10 @@ test "an old link gives the reefs that it always did, under each moon that's bee
   expect lines.size == 732
   expect codec.hex(sha256.sha256(lines.join("\n"))[..8]) == "b2e25ab400345d9c"
 }
+
+test "voyage 1's Plum Shoals rises at least two nights from each of its past dates" {
+  shoals = invent(1, :second)
+  for night in shoals.past_risings() {
+    expect (day_of(night) - day_of(shoals.next_rising())).abs() >= 2
+  }
+}
