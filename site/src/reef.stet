@@ -69,6 +69,9 @@ pub fn Reef.secret_rule(self) -> Rule { @rule }
 pub fn Reef.next_rising(self) -> NextYearNight {
   claim every night: NextYearNight { @rule.rises_on(night) == (night == result) }
 
+  // Copying a past rising's date misses by two nights or more.
+  claim every night in @past_risings() { (day_of(night) - day_of(result)).abs() >= 2 }
+
   @rule.rising(past_years)
 }
 
