@@ -22,11 +22,11 @@ const home_month = 29_530
 // as the page is built, so a bad one can't reach a player.
 const home_spare = spare_reef(home_month, Month.october.first_day)
 
-// None of these months goes evenly into a year, so the risings jump about the calendar. But 31.73
-// nights go almost evenly into two years, so under that moon the dates alone give the night away.
+// None of these months goes evenly into a year, or into a few, so the risings jump about the
+// calendar. A link picks its moons by their places here, so adding or moving one changes old links.
 const strange_spares: List<ClearReef> = [
   spare_reef(26_870, 70), spare_reef(27_130, 140), spare_reef(27_270, 200), spare_reef(31_470, 110),
-  spare_reef(31_730, 210), spare_reef(32_070, 260), spare_reef(34_430, 180),
+  spare_reef(28_970, 220), spare_reef(32_070, 260), spare_reef(34_430, 180),
   spare_reef(34_870, 320),
 ]
 

@@ -80,6 +80,7 @@ test "an old link gives the reefs that it always did, under each moon that's bee
 
 test "voyage 1's Plum Shoals rises at least two nights from each of its past dates" {
   shoals = invent(1, :second)
+  expect shoals.month() == 28_970
   for night in shoals.past_risings() {
     expect (day_of(night) - day_of(shoals.next_rising())).abs() >= 2
   }

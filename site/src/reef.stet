@@ -28,7 +28,8 @@ fn past_span(rule: Rule, measure: fn(Night) -> Int) -> Span {
 
 // The next rising must hold no surprise, either in its date or in its place along the row. Its date
 // can't even equal the earliest or the latest so far, since the moon's months differ by a night,
-// and a second tile of the column could then fit too.
+// and a second tile of the column could then fit too. Nor can it be within a night of any past
+// date, or there would be no need to fold.
 fn is_fair(rule: Rule) -> Bool {
   month = rule.moon.month
   next = rule.rising(past_years)
@@ -36,13 +37,14 @@ fn is_fair(rule: Rule) -> Bool {
   offsets = past_span(rule, night => offset_of(night, month))
   margin <= offset_of(next, month) <= month - margin
     and season.least < day_of(next) < season.most
+    and past_span(rule, night => (day_of(night) - day_of(next)).abs()).least >= 2
     and offsets.has(offset_of(next, month))
     and clearance <= middle_of_column(offsets) - offset_of(next, month) <= slivers - clearance
 }
 
 fn middle_of_column(offsets: Span) -> Int { (offsets.least + offsets.most + slivers) / 2 }
 
-// Returns none if the rule's past would leave a player guessing.
+// Returns none if the rule's past would leave a player guessing, or give the date away.
 pub fn Reef.of(rule: Rule) -> Reef? {
   claim if result is some(reef) { reef.rule == rule }
 

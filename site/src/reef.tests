@@ -21,3 +21,8 @@ test "a rule is refused if its next rising is earlier or later than any so far" 
 test "a rule is refused if the edge of the wall would split its column" {
   expect Reef.of(october_rule(22_500)) is none
 }
+
+test "a rule is refused if its next rising repeats a past date" {
+  sky = Moon { month: 31_730, head_start: 10_000 }
+  expect Reef.of(Rule { moon: sky, age: 22, opening: 210 }) is none
+}
