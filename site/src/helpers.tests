@@ -1,5 +1,6 @@
 // What the page tests share. Most play voyage 7, and they read the wall back from its drawing.
 import test_tabs { BrowserTab, becomes_true, css, open_tab, wait }
+import ./scoring { Side }
 
 pub const home_risings = [276, 660, 1015, 1369]
 
@@ -31,6 +32,40 @@ pub fn click_night(tab: BrowserTab, night: Int) {
   point_at_night(tab, night)
   tab.pointer_down()
   tab.pointer_up()
+}
+
+pub fn race_a_friend() -> BrowserTab {
+  tab = open_voyage()
+  tab.click("Play a friend")
+  tab.click("Launch the canoes")
+  tab
+}
+
+pub fn race_a_friend_at_the_month() -> BrowserTab {
+  tab = open_voyage()
+  tab.click("Play a friend")
+  drag_edge(tab, -10.5)
+  tab.pointer_up()
+  tab.click("Launch the canoes")
+  tab
+}
+
+pub fn berths(tab: BrowserTab) -> List<Text> {
+  tab.texts(css(".whereabouts")).map(text => text.replace("parked on ", ""))
+}
+
+// Where a point of a canoe's drawing is on the wall. The drawing's own units start from the middle
+// of its tile, and the hull is 26 of them long.
+pub fn spot_on_canoe(tab: BrowserTab, side: Side, across: F64, down: F64) -> (F64, F64) {
+  (x, y) = position(tab, ".canoe.side-{side.name}")
+  scaling = attribute(tab, css(".canoe.side-{side.name} > g"), "transform")
+  scale = number(scaling.replace("scale(", "").replace(")", ""))
+  (x + across * scale, y + down * scale)
+}
+
+pub fn point_at_sail(tab: BrowserTab, side: Side) {
+  (x, y) = spot_on_canoe(tab, side, 0.0, -12.0)
+  tab.point_at(css(".wall"), x, y)
 }
 
 // Races Rufus to a night, and waits for the catch.
@@ -66,9 +101,12 @@ pub fn drawn_tiles(tab: BrowserTab) -> List<DrawnTile> {
 
 // The place in reading order of the tile on which something has been put.
 pub fn tile_under(tab: BrowserTab, tiles: [DrawnTile], selector: Str) -> Int? {
-  (x, y) =
-    point(attribute(tab, css(selector), "transform").replace("translate(", "").replace(")", ""))
+  (x, y) = position(tab, selector)
   tiles.find_where(tile => tile.x.is_near(x, 0.1) and tile.y.is_near(y, 0.1))
+}
+
+fn position(tab: BrowserTab, selector: Str) -> (F64, F64) {
+  point(attribute(tab, css(selector), "transform").replace("translate(", "").replace(")", ""))
 }
 
 // The open dialog's parts stand one below another, and none spills out at the side.

@@ -1,20 +1,9 @@
 import test_tabs { BrowserTab, css, role, wait }
 import ./helpers {
-  click_night, drag_edge, drawn_tiles, open_voyage, point_at_night, race_to, wait_for_catch,
+  berths, click_night, drag_edge, drawn_tiles, open_voyage, point_at_night, race_a_friend, race_to, wait_for_catch,
 }
 
 with test_tabs
-
-fn race_a_friend() -> BrowserTab {
-  tab = open_voyage()
-  tab.click("Play a friend")
-  tab.click("Launch the canoes")
-  tab
-}
-
-fn berths(tab: BrowserTab) -> List<Text> {
-  tab.texts(css(".whereabouts")).map(text => text.replace("parked on ", ""))
-}
 
 test "friends share a mouse, tie, and swap who taps first at the next reef" {
   set_time_limit(120s)
