@@ -1,20 +1,28 @@
 // What the pointer and the keys do on the wall.
+import browser
 import ./calendar { NextYearNight, Night, slivers }
 import ./folding
 import ./game
 import ./scoring { Side }
 import ./scrubbing
-import ./towing
+import ./towing { Contact }
 
 pub type Direction = left | right | up | down
 
 // A fingertip is much wider than a tile, so it finds a rising from this many pixels away.
 const fingertip = 12.0
 
-// The canoe that each pointer is towing, by the pointer's id.
-var tows = Map<Int, Side>()
+// A hand that means to keep still can stray by this many pixels.
+const tremor = 5.0
 
-// The canoe that was last put somewhere by a pointer.
+// `resting_at` is where a canoe was picked up, until it's dragged. Meanwhile it stays on its night,
+// though the pointer may be over another.
+data Tow { side: Side, resting_at: (F64, F64)? }
+
+// What each pointer is towing, by the pointer's id.
+var tows = Map<Int, Tow>()
+
+// The canoe that a pointer last took hold of.
 var last_towed = Side.mango
 
 // The latest tile that a canoe was refused, until the pointer moves off it.
@@ -30,32 +38,53 @@ pub live turn: Side = match Side.all.filter(side => game.round.canoes.at(side) i
 }
 
 pub fn press(event: PointerEvent) {
-  if game.is_racing and event.button == 0 {
-    grab(event.id, canoe_to_pick_up(night_under(event)) else @turn)
-  }
-
+  if game.is_racing and event.button == 0 { grab(event) }
   point(event)
 }
 
-fn grab(pointer: Int, wanted: Side) {
-  _ = @tows.swap_remove(pointer)
-  side = towing.canoe_for(wanted, @tows.values(), game.current.rival) else return
-  @tows[pointer] = side
+fn grab(event: PointerEvent) {
+  release(event)
+  pressed = canoe_under(event)
+  held = @tows.map((_, tow) => tow.side)
+  side = towing.canoe_for(pressed, @turn, held, game.current.rival) else return
+  @tows[event.id] = Tow { side, resting_at: pressed.map(_ => (event.x, event.y)) }
   @last_towed = side
 }
 
-fn canoe_to_pick_up(night: Night?) -> Side? {
-  if not game.round.are_both_parked() { return none }
-  Side.all.first_where(
-    side => game.current.is_steered_by_hand(side) and game.round.canoes.at(side) == night
-  )
+// Until both friends have parked, a press is for the tile, even if a canoe is drawn over it.
+fn canoe_under(event: PointerEvent) -> Side? {
+  if game.current.rival == :neighbor { return none }
+  towing.pressed_canoe(try contact(event, :mango), try contact(event, :taro))
+}
+
+// A canoe on the beach has none.
+fn contact(event: PointerEvent, side: Side) -> Contact? {
+  night = try game.round.canoes.at(side)
+  (x, y) = folding.layout.tile(night).middle()
+
+  // A boat is curved and it rocks, so only the browser knows just what it covers.
+  drawn = document.elements_from_point(event.client_x, event.client_y)
+  Contact {
+    is_on_tile: folding.layout.night_at(event.x, event.y) == night,
+    is_on_boat: drawn.any(shape => shape.matches(".side-{side.name} .boat")),
+    distance: (x - event.x).hypot(y - event.y),
+  }
 }
 
 pub fn point(event: PointerEvent) {
   night = night_under(event) else return
   scrubbing.hover(night)
   if @refused != night { @refused = none }
-  if game.is_racing and @tows.get(event.id) is some(side) { park(side, night) }
+  if game.is_racing and @tows.get(event.id) is some(tow) and is_dragging(tow, event) {
+    @tows[event.id] = Tow { side: tow.side, resting_at: none }
+    park(tow.side, night)
+  }
+}
+
+fn is_dragging(tow: Tow, event: PointerEvent) -> Bool {
+  (x, y) = tow.resting_at else return true
+  has_left_tile = folding.layout.night_at(x, y) != folding.layout.night_at(event.x, event.y)
+  has_left_tile and (x - event.x).hypot(y - event.y) > tremor
 }
 
 pub fn release(event: PointerEvent) { _ = @tows.swap_remove(event.id) }

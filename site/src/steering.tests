@@ -1,6 +1,7 @@
 import test_tabs { BrowserTab, css, role, wait }
 import ./helpers {
-  berths, click_night, drag_edge, drawn_tiles, open_voyage, point_at_night, race_a_friend, race_to, wait_for_catch,
+  berths, click_night, drag_edge, drawn_tiles, open_voyage, point_at_night, race_a_friend, race_to,
+  wait_for_catch,
 }
 
 with test_tabs
