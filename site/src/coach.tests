@@ -1,8 +1,8 @@
 import test_tabs { BrowserTab, css, role, wait }
 import ./calendar { day_name }
 import ./helpers {
-  click_night, drag_edge, drawn_tiles, open_voyage, point_at_night, race_to, tile_under,
-  wait_for_catch,
+  click_night, drag_edge, drawn_tiles, open_voyage, point_at_night, race_a_friend_at_the_month,
+  race_to, tile_under, wait_for_catch,
 }
 
 with test_tabs
@@ -160,4 +160,14 @@ test "the clock waits while the tab is hidden" {
   wait(30s)
   tab.show()
   expect tab.texts(role(:timer)) == ["20"]
+}
+
+test "Mango can't end the race while Taro is still paddling" {
+  set_time_limit(120s)
+  tab = race_a_friend_at_the_month()
+  click_night(tab, 1700)
+  tab.press("right")
+  tab.click(css(".coach footer button:first-child"))
+  wait(1500ms)
+  expect tab.texts(role(:timer)) == ["19"]
 }
