@@ -10,6 +10,7 @@ pub type Round {
   pub readonly reef: Reef,
   pub readonly stage: Stage = :studying,
   pub readonly canoes: Canoes = Canoes(),
+  pub readonly anchored: List<Side> = [],
   pub readonly today: Night = first_blank - 1,
 }
   // Next year stays hidden while a canoe can move, and then time stops on the rising.
@@ -19,11 +20,25 @@ pub type Round {
     :sweeping => first_blank - 1 <= @today < @reef.next_rising()
     :landed => @today == @reef.next_rising()
   }
+  // Nobody is anchored on the beach, and a race doesn't go on once both anchors are down.
+  claim every side: Side {
+    if @is_anchored(side) { @canoes.at(side) is not none }
+  }
+  claim if @are_both_anchored() { @stage is :sweeping | :landed }
   // These also cover any method that's added later. The reef never changes, only `pass_night`
   // uncovers a night, and only `park` moves a canoe.
   claim every method { @reef == old @reef }
   claim every method except [pass_night] { @today == old @today }
   claim every method except [park] { @canoes == old @canoes }
+  // Only `drop_anchor` drops one. Nothing raises it, or moves its canoe.
+  claim every method except [drop_anchor] { @anchored == old @anchored }
+  claim every method {
+    every side: Side {
+      if (old self).is_anchored(side) {
+        @is_anchored(side) and @canoes.at(side) == (old @canoes).at(side)
+      }
+    }
+  }
 
 pub fn Round.new(reef: Reef) -> Round {
   claim result.reef == reef and result.stage == :studying
@@ -70,7 +85,9 @@ pub fn Round.launch(edit self, seconds: Int) {
 
 pub fn Round.park(edit self, side: Side, night: NextYearNight) {
   claim if old @stage is not :racing(_) { identical(self, old self) }
-  claim if @stage is :racing(_) and @canoes.at(side.other()) != some(night) {
+  claim if @stage is :racing(_)
+      and not @is_anchored(side)
+      and @canoes.at(side.other()) != some(night) {
     @canoes.at(side) == some(night)
   }
 
@@ -78,7 +95,7 @@ pub fn Round.park(edit self, side: Side, night: NextYearNight) {
   claim @canoes.at(side.other()) == old @canoes.at(side.other()) and @stage == old @stage
   claim if old @canoes.at(side.other()) == some(night) { identical(self, old self) }
 
-  if @stage is :racing(_) { @canoes.park(side, night) }
+  if @stage is :racing(_) and not @is_anchored(side) { @canoes.park(side, night) }
 }
 
 pub fn Round.count_down(edit self) {
@@ -96,6 +113,27 @@ pub fn Round.are_both_parked(self) -> Bool {
   claim result == (@canoes.at(:mango) is not none and @canoes.at(:taro) is not none)
 
   Side.all.all(side => @canoes.at(side) is not none)
+}
+
+pub fn Round.is_anchored(self, side: Side) -> Bool { @anchored.has(side) }
+
+pub fn Round.are_both_anchored(self) -> Bool { @is_anchored(:mango) and @is_anchored(:taro) }
+
+pub fn Round.can_drop_anchor(self, side: Side) -> Bool {
+  @stage is :racing(_) and @canoes.at(side) is not none and not @is_anchored(side)
+}
+
+pub fn Round.drop_anchor(edit self, side: Side) {
+  spec is_ready = old @stage is :racing(_) and old @canoes.at(side) is not none
+  claim if is_ready { @is_anchored(side) } else { identical(self, old self) }
+
+  // It leaves the other paddler's anchor alone, and their time too, unless they've finished.
+  claim @is_anchored(side.other()) == old @is_anchored(side.other())
+  claim @stage == if is_ready and @is_anchored(side.other()) { :sweeping } else { old @stage }
+
+  if not @can_drop_anchor(side) { return }
+  if @is_anchored(side.other()) { @stage = :sweeping }
+  @anchored.push(side)
 }
 
 // Ends the race early, which can't be used to strand the other paddler on the beach.

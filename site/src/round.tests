@@ -31,6 +31,20 @@ test "a tile holds one canoe, and the anchors wait for both" {
   expect round.stage == :sweeping
 }
 
+test "an anchor holds its own canoe, and the second one ends the race" {
+  var round = racing(10)
+  round.drop_anchor(:mango)
+  round.park(:mango, 1600)
+  round.drop_anchor(:mango)
+  round.drop_anchor(:mango)
+  round.park(:mango, 1700)
+  round.park(:taro, 1601)
+  expect round.canoes.at(:mango) == 1600 and round.canoes.at(:taro) == 1601
+  expect round.stage == :racing(10)
+  round.drop_anchor(:taro)
+  expect round.stage == :sweeping
+}
+
 test "time sweeps as far as the rising, and no further" {
   var round = racing(1)
   rising = round.reef.next_rising()

@@ -40,6 +40,15 @@ pub type Voyage {
   claim every method except [sail_on] { @leg == old @leg and @round.reef == old @round.reef }
   claim every method except [sail_on, park, pass_second] { @round.canoes == old @round.canoes }
   claim every method except [sail_on, pass_night] { @round.today == old @round.today }
+  claim every method except [sail_on, drop_anchor] { @round.anchored == old @round.anchored }
+  // An anchored canoe stays where it is until the next reef.
+  claim every method {
+    every side: Side {
+      if @leg == old @leg and (old @round).is_anchored(side) {
+        @round.is_anchored(side) and @round.canoes.at(side) == (old @round).canoes.at(side)
+      }
+    }
+  }
   // Only the rising can change the score.
   claim every method except [pass_night] {
     @hauls() == old @hauls() and every side: Side { @total(side) == (old self).total(side) }
@@ -128,15 +137,30 @@ pub fn Voyage.launch(edit self) {
 pub fn Voyage.park(edit self, side: Side, night: NextYearNight) {
   claim never panics
 
-  // A player gets any free tile while the clock runs, but can't steer Rufus.
+  // A player gets any free tile while the clock runs and their anchor is up, but can't steer Rufus.
   spec is_allowed = old @round.stage is :racing(_)
     and old @round.canoes.at(side.other()) != some(night)
+    and not old @round.is_anchored(side)
     and not (side == :taro and old @rival == :neighbor)
   claim if is_allowed { @round.canoes.at(side) == some(night) } else { identical(self, old self) }
   claim @round.canoes.at(side.other()) == old @round.canoes.at(side.other())
   claim @round.stage == old @round.stage
 
   if @is_steered_by_hand(side) { @round.park(side, night) }
+}
+
+// Only friends have an anchor each.
+pub fn Voyage.drop_anchor(edit self, side: Side) {
+  claim never panics
+  spec is_ready = old @rival == :friend
+    and old @round.stage is :racing(_)
+    and old @round.canoes.at(side) is not none
+  claim if is_ready { @round.is_anchored(side) } else { identical(self, old self) }
+  claim @round.is_anchored(side.other()) == old @round.is_anchored(side.other())
+  claim @round.stage
+    == if is_ready and @round.is_anchored(side.other()) { :sweeping } else { old @round.stage }
+
+  if @rival == :friend { @round.drop_anchor(side) }
 }
 
 pub fn Voyage.drop_anchors(edit self) {
