@@ -49,6 +49,12 @@ pub type Voyage {
       }
     }
   }
+  // A race between friends lasts to its final tick, unless both have dropped their anchors.
+  claim every method except [pass_second] {
+    if @rival == :friend and old @round.stage is :racing(_) {
+      @round.stage == old @round.stage or @round.are_both_anchored()
+    }
+  }
   // Only the rising can change the score.
   claim every method except [pass_night] {
     @hauls() == old @hauls() and every side: Side { @total(side) == (old self).total(side) }
