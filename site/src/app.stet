@@ -14,8 +14,9 @@ import ./wall { Wall }
 
 with Speaker = WebAudio {}
 
-// No pointer, key or button can get round `game.park`, which minds the clock.
+// No pointer, key or button can get round `game.park` or `game.drop_anchor`, which mind the clock.
 claim never uses Voyage.park except [game.park]
+claim never uses Voyage.drop_anchor except [game.drop_anchor]
 
 // Every note goes through `sound.pluck`, which minds the mute button and the speaker.
 claim never uses Speaker.play except [sound.pluck]

@@ -16,6 +16,20 @@ h3 { font-size: 1.2rem; line-height: 1.2; }
 p { margin: 0; font-size: 0.92rem; line-height: 1.4; }
 footer { display: flex; align-items: center; gap: 0.5rem; margin-top: auto; padding-top: 0.3rem; }
 footer > button:first-child { flex: 1; }
+footer > button.anchor {
+  display: flex;
+  flex: 1 1 auto;
+  align-self: stretch;
+  align-items: center;
+  justify-content: center;
+  gap: 0.25rem;
+  padding: 0 0.25rem;
+  border-radius: var(--radius);
+  background: var(--paint);
+  font-size: 0.85rem;
+  font-weight: 600;
+}
+.anchor:disabled { opacity: 0.45; }
 strong { white-space: nowrap; }
 .turn { padding: 0.05em 0.5em; border-radius: 1em; background: var(--paint); }
 small { color: var(--faded-ink); font-size: 0.75rem; }

@@ -1,8 +1,11 @@
 // The sign beside the wall, which says what to do next.
 import icons { Icon }
+import widgets/shortcuts { KeyCaps }
 import ./calendar { date, day_name }
 import ./folding
 import ./game
+import ./keys
+import ./scoring { Side }
 import ./steering
 import ./tally { Tally }
 import ./voyage { Haul }
@@ -64,7 +67,7 @@ view Racing() {
       <Season/>
     </p>
   } else {
-    <h3>"Park your canoes!"</h3>
+    <h3>"Park, then drop your anchor!"</h3>
     <p>
       "A tap moves "
       <strong class="turn side-{steering.turn.name}">{game.current.name(steering.turn)}</strong>
@@ -72,13 +75,17 @@ view Racing() {
     </p>
   }
   <footer>
-    <button
-      class="primary"
-      disabled={not game.round.are_both_parked()}
-      on.click={game.drop_anchors()}
-    >
-      "Drop anchors"
-    </button>
+    if game.current.rival == :neighbor {
+      <button
+        class="primary"
+        disabled={not game.round.are_both_parked()}
+        on.click={game.drop_anchors()}
+      >
+        "Drop anchors"
+      </button>
+    } else {
+      for side in Side.all { <AnchorButton side={side}/> }
+    }
     <button
       class="icon"
       aria-label="A night earlier"
@@ -96,6 +103,31 @@ view Racing() {
       <Icon name={icons.arrow_right}/>
     </button>
   </footer>
+}
+
+view AnchorButton(side: Side) {
+  live name = game.current.name(side)
+
+  // The button is about to be disabled, and then it would pass on none of the other friend's keys.
+  fn drop() {
+    game.drop_anchor(side)
+    Window.focus("wall")
+  }
+
+  <button
+    class="plain anchor side-{side.name}"
+    aria-label="Drop {@name}'s anchor"
+    aria-keyshortcuts={keys.anchor_key(side)}
+    disabled={not game.round.can_drop_anchor(side)}
+    on.click={drop()}
+    // A tap makes no click while the other friend has a finger on the wall.
+    on.pointerup={
+      is_on_button = 0.0 <= event.x <= event.width and 0.0 <= event.y <= event.height
+      if event.touch and is_on_button { drop() }
+    }
+  >
+    <Icon name={icons.anchor}/>{@name}<KeyCaps keys={keys.anchor_key(side)}/>
+  </button>
 }
 
 view Season() {

@@ -1,8 +1,8 @@
 import test_tabs { BrowserTab, css, role, wait }
 import ./calendar { day_name }
 import ./helpers {
-  click_night, drag_edge, drawn_tiles, open_voyage, point_at_night, race_a_friend_at_the_month,
-  race_to, tile_under, wait_for_catch,
+  berths, click_night, drag_edge, drawn_tiles, open_voyage, point_at_night, point_at_sail,
+  race_a_friend, race_a_friend_at_the_month, race_to, tile_under, wait_for_catch,
 }
 
 with test_tabs
@@ -162,12 +162,112 @@ test "the clock waits while the tab is hidden" {
   expect tab.texts(role(:timer)) == ["20"]
 }
 
-test "Mango can't end the race while Taro is still paddling" {
+test "Mango's anchor holds her canoe, and the race goes on until Taro drops his" {
   set_time_limit(120s)
   tab = race_a_friend_at_the_month()
+  is_by_key = each(false, true)
   click_night(tab, 1700)
+  if is_by_key { tab.press("e") } else { tab.click("Drop Mango's anchor") }
   tab.press("right")
-  tab.click(css(".coach footer button:first-child"))
   wait(1500ms)
-  expect tab.texts(role(:timer)) == ["19"]
+  expect tab.texts(role(:timer)) == ["19"] and tab.is_disabled("Drop Mango's anchor")
+  for key in ["e", "w", "a", "s", "d"] {
+    tab.press(key)
+    expect berths(tab) == ["29 August", "3 July"]
+  }
+
+  point_at_sail(tab, :mango)
+  tab.pointer_down()
+  point_at_night(tab, 1753)
+  tab.pointer_up()
+  expect berths(tab) == ["29 August", "3 July"]
+  click_night(tab, 1754)
+  expect berths(tab) == ["29 August", "22 October"]
+  if is_by_key { tab.press("l") } else { tab.click("Drop Taro's anchor") }
+  expect tab.is_visible("Time sweeps forward…")
+  wait_for_catch(tab)
+  expect tab.texts(css(".total")) == ["0 buckets", "4 buckets"]
+
+  tab.click("Sail on to Plum Shoals")
+  wait(2s)
+  tab.click("Launch the canoes")
+  for key in ["d", "right"] { tab.press(key) }
+  expect tab.is_enabled("Drop Mango's anchor") and tab.is_enabled("Drop Taro's anchor")
+}
+
+test "an anchor waits for its canoe and the clock, and a canoe scores without one" {
+  set_time_limit(120s)
+  tab = race_a_friend_at_the_month()
+  tab.press("l")
+  click_night(tab, 1750)
+  click_night(tab, 1756)
+  tab.click("How to play")
+  for key in ["e", "l", "escape"] { tab.press(key) }
+  expect tab.is_enabled("Drop Mango's anchor") and tab.is_enabled("Drop Taro's anchor")
+  tab.press("l")
+  expect tab.is_enabled("Drop Mango's anchor") and tab.is_disabled("Drop Taro's anchor")
+  wait(19_900ms)
+  expect tab.texts(role(:timer)) == ["1"]
+  wait_for_catch(tab)
+  expect tab.texts(css(".total")) == ["3 buckets", "3 buckets"]
+}
+
+test "an anchor stops a tow, and sends taps and the arrow buttons to the other friend" {
+  set_time_limit(120s)
+  tab = race_a_friend()
+  click_night(tab, 1700)
+  point_at_night(tab, 1753)
+  tab.pointer_down()
+  tab.press("l")
+  point_at_night(tab, 1600)
+  tab.pointer_up()
+  expect berths(tab) == ["29 August", "21 October"] and tab.texts(css(".turn")) == ["Mango"]
+  tab.click("A night later")
+  expect berths(tab) == ["30 August", "21 October"]
+  click_night(tab, 1600)
+  expect berths(tab) == ["21 May", "21 October"]
+}
+
+test "a finger drops Mango's anchor while another is towing Taro" {
+  set_time_limit(120s)
+  tab = race_a_friend()
+  click_night(tab, 1700)
+  tiles = drawn_tiles(tab)
+  tab.finger_down(css(".wall"), tiles[1600].x, tiles[1600].y, finger: 1)
+  tab.finger_down("Drop Mango's anchor", 20.0, 10.0, finger: 2)
+  tab.finger_move("Drop Mango's anchor", 20.0, -30.0, finger: 2)
+  tab.finger_up(finger: 2)
+  expect tab.is_enabled("Drop Mango's anchor")  // She slid off it.
+  tab.finger_down("Drop Mango's anchor", 20.0, 10.0, finger: 2)
+  tab.finger_up(finger: 2)
+  tab.finger_move(css(".wall"), tiles[1753].x, tiles[1753].y, finger: 1)
+  expect tab.is_disabled("Drop Mango's anchor") and berths(tab) == ["29 August", "21 October"]
+}
+
+test "the friends' sign names each anchor and its key, and fits a phone" {
+  set_time_limit(120s)
+  tab = race_a_friend()
+  tab.resize(360, 740)
+  wait(1s)
+  expect tab.texts(css("button.anchor")) == ["Mango E", "Taro L"]
+  for part in ["html", ".coach footer", "button.side-mango", "button.side-taro"] {
+    expect not tab.overflows_horizontally(css(part))
+  }
+
+  sign = tab.bounding_box(css(".coach"))
+  expect sign.y + sign.height < 740.0
+}
+
+test "against Rufus, one press drops both anchors, and the friends' keys drop none" {
+  set_time_limit(120s)
+  tab = open_voyage()
+  tab.click("Launch the canoes")
+  click_night(tab, 1752)
+  wait(4500ms)
+  for key in ["e", "l"] { tab.press(key) }
+  click_night(tab, 1753)
+  tab.click("Drop anchors")
+  expect tab.is_visible("Time sweeps forward…")
+  wait_for_catch(tab)
+  expect tab.texts(css(".verdict")) == ["You fill 5 buckets!"]
 }

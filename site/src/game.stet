@@ -30,6 +30,12 @@ pub fn park(side: Side, night: NextYearNight) {
   if not is_clock_stopped() { @current.park(side, night) }
 }
 
+pub fn drop_anchor(side: Side) {
+  claim before Voyage.drop_anchor(_, _) { last is_clock_stopped() returned false }
+
+  if not is_clock_stopped() { @current.drop_anchor(side) }
+}
+
 pub fn drop_anchors() { @current.drop_anchors() }
 
 pub fn sail_on() { @current.sail_on() }

@@ -32,6 +32,7 @@ pub var refused: Night? = none
 // and they take turns from reef to reef at going first.
 pub live turn: Side = match Side.all.filter(side => game.round.canoes.at(side) is none) {
   _ if game.current.rival == :neighbor => :mango
+  [] if game.round.is_anchored(@last_towed) => @last_towed.other()
   [] => @last_towed
   [beached] => beached
   else => Side.all[Int(game.leg) % 2]
@@ -45,7 +46,7 @@ pub fn press(event: PointerEvent) {
 fn grab(event: PointerEvent) {
   release(event)
   pressed = canoe_under(event)
-  held = @tows.map((_, tow) => tow.side)
+  held = @tows.map((_, tow) => tow.side) + game.round.anchored
   side = towing.canoe_for(pressed, @turn, held, game.current.rival) else return
   @tows[event.id] = Tow { side, resting_at: pressed.map(_ => (event.x, event.y)) }
   @last_towed = side
@@ -99,6 +100,7 @@ pub fn paddle(side: Side, direction: Direction) {
 }
 
 fn park(side: Side, wanted: Int) {
+  if game.round.is_anchored(side) { return }
   night = NextYearNight.of(wanted) else return
   game.park(side, night)
   @refused = if game.round.canoes.at(side.other()) == night { night } else { none }

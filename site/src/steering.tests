@@ -10,9 +10,10 @@ test "friends share a mouse, tie, and swap who taps first at the next reef" {
   set_time_limit(120s)
   tab = race_a_friend()
   click_night(tab, 1752)
-  expect tab.is_disabled("Drop anchors") and tab.texts(css(".turn")) == ["Taro"]
+  expect tab.is_disabled("Drop Taro's anchor") and tab.texts(css(".turn")) == ["Taro"]
   click_night(tab, 1754)
-  tab.click("Drop anchors")
+  tab.click("Drop Mango's anchor")
+  tab.click("Drop Taro's anchor")
   wait_for_catch(tab)
   expect tab.is_visible("A dead heat: 4 buckets each")
   tab.click("Sail on to Plum Shoals")

@@ -30,12 +30,12 @@ spec fn is_meant(own: Contact, other: Contact) -> Bool {
 }
 
 // `pressed` is the canoe that the pointer is on, `turn` is the one that the sign names, and `held`
-// has those that other pointers are towing.
+// has those that other pointers are towing, or that are anchored.
 pub fn canoe_for(pressed: Side?, turn: Side, held: [Side], rival: Rival) -> Side? {
   // A press on one canoe never gets the other.
   claim if pressed is some(side) { result != some(side.other()) }
 
-  // A friend's canoe can't be taken from under their finger.
+  // A friend's canoe can't be taken from under their finger, or off its anchor.
   claim if rival == :friend and result is some(side) { not held.has(side) }
 
   // A press on neither goes without only if there's no canoe left.

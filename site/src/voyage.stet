@@ -169,12 +169,14 @@ pub fn Voyage.drop_anchor(edit self, side: Side) {
   if @rival == :friend { @round.drop_anchor(side) }
 }
 
+// Rufus never moves once he has parked, so the player can end the race for both.
 pub fn Voyage.drop_anchors(edit self) {
   claim never panics
-  spec is_ready = old @round.stage is :racing(_) and old @round.are_both_parked()
+  spec is_ready =
+    old @rival == :neighbor and old @round.stage is :racing(_) and old @round.are_both_parked()
   claim if is_ready { @round.stage == :sweeping } else { identical(self, old self) }
 
-  @round.drop_anchors()
+  if @rival == :neighbor { @round.drop_anchors() }
 }
 
 pub fn Voyage.pass_night(edit self) {
