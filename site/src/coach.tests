@@ -228,6 +228,16 @@ test "an anchor stops a tow, and sends taps and the arrow buttons to the other f
   expect berths(tab) == ["21 May", "21 October"]
 }
 
+test "just the anchored canoe shows an anchor, on the wall and in the lagoon" {
+  set_time_limit(120s)
+  tab = race_a_friend()
+  for key in ["d", "right", "l"] { tab.press(key) }
+  for drawing in [".canoe", ".outrigger"] {
+    expect tab.count(css("{drawing}.side-mango .anchor")) == 0
+    expect tab.count(css("{drawing}.side-taro .anchor")) == 1
+  }
+}
+
 test "a finger drops Mango's anchor while another is towing Taro" {
   set_time_limit(120s)
   tab = race_a_friend()

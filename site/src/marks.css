@@ -25,6 +25,9 @@
 
 .berth { fill: var(--paint); stroke: #fff; }
 .boat { fill: var(--paint); stroke: var(--night); stroke-width: 1.4; stroke-linejoin: round; animation: rock 1.3s ease-in-out infinite alternate; }
+.boat.anchored { animation: none; }
+.roundel { fill: var(--night); stroke: var(--paint); }
+.anchor { fill: none; stroke: var(--paint); stroke-width: 2; stroke-linecap: round; }
 
 @keyframes rock {
   from { rotate: -6deg; }

@@ -66,14 +66,19 @@ pub view Cursor() {
 
 pub view Canoe(side: Side, night: Night) {
   live tile = folding.layout.tile(night)
+  live is_anchored = game.round.is_anchored(side)
 
   <g class="canoe side-{side.name}" transform="translate({@tile.middle().0} {@tile.middle().1})">
     <path class="berth" d="M0 0{shapes.slab(@tile.width, @tile.height)}"/>
     <g transform="scale({max(@tile.width / 20.0, 0.65)})">
-      <path
-        class="boat"
-        d="M-13 -3q13 4 26 0q-3 8 -13 8t-13 -8zM-1 -2q-9 -9 -6 -19q6 5 15 2q-1 10 -9 17z"
-      />
+      <g class="boat" class.anchored={@is_anchored}>
+        <path d="M-13 -3q13 4 26 0q-3 8 -13 8t-13 -8zM-1 -2q-9 -9 -6 -19q6 5 15 2q-1 10 -9 17z"/>
+        // The badge keeps to the sail, so as not to cover a tile that the other friend may want.
+        if @is_anchored {
+          <circle class="roundel" cy="-13" r="8"/>
+          <path class="anchor" transform="translate(0 -18.6) scale(0.8)" d="M0 0{shapes.anchor}"/>
+        }
+      </g>
     </g>
   </g>
 }

@@ -3,6 +3,7 @@
 .shirt { fill: color-mix(in srgb, var(--paint) 80%, #501a30); }
 .carving { fill: none; stroke: var(--night); stroke-opacity: 0.45; stroke-width: 2; }
 .timber { fill: none; stroke: #96602f; stroke-width: 5; stroke-linecap: round; }
+.anchor { fill: none; stroke: var(--moon); stroke-width: 1.4; stroke-linecap: round; }
 .pail { fill: #c2cfe0; stroke: #43557a; stroke-width: 1.5; stroke-linejoin: round; }
 .features { fill: none; stroke: #2b1a17; stroke-width: 2; stroke-linecap: round; }
 .flower { fill: #ffd34d; stroke: #fff; stroke-width: 4.6; stroke-linecap: round; stroke-dasharray: 0 1; }

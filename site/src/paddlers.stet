@@ -21,6 +21,9 @@ pub view Outrigger(side: Side) {
       />
       <path class="carving" d="M-70 6{"l7 -7l7 7".repeat(10)}"/>
       <path class="timber" d="M-26 -7q-8 12 -8 32M40 -7q8 12 8 32M-54 26h122M-66 -24l-22 50"/>
+      if game.round.is_anchored(side) {
+        <path class="anchor" transform="translate(104 -20) scale(2)" d="M0 0v11{shapes.anchor}"/>
+      }
     </g>
   </g>
 }

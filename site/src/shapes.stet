@@ -23,6 +23,10 @@ pub fn lit_moon(radius: F64, turn: F64) -> Text {
   "m0 {-r}a{r} {r} 0 0 {rim} 0 {2.0 * r}a{short(r * bulge.abs())} {r} 0 0 {shadow_edge} 0 {-2.0 * r}"
 }
 
+// An anchor that hangs from the pen, 14 units long.
+pub const anchor =
+  "a1.5 1.5 0 0 0 0 3a1.5 1.5 0 0 0 0 -3m0 3v11m-3 -8.5h6m-8.5 3.5q1 5 5.5 5t5.5 -5"
+
 // A worm that swims to the right, in four bends.
 pub fn squiggle(length: F64) -> Text {
   bend = short(length / 4.0)

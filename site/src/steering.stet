@@ -67,7 +67,7 @@ fn contact(event: PointerEvent, side: Side) -> Contact? {
   drawn = document.elements_from_point(event.client_x, event.client_y)
   Contact {
     is_on_tile: folding.layout.night_at(event.x, event.y) == night,
-    is_on_boat: drawn.any(shape => shape.matches(".side-{side.name} .boat")),
+    is_on_boat: drawn.any(shape => shape.matches(".side-{side.name} .boat > *")),
     distance: (x - event.x).hypot(y - event.y),
   }
 }
