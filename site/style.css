@@ -52,6 +52,7 @@ h1 em { color: var(--mint); }
 
 .shore button:not(.primary, .plain) { border: 1px solid #b3a381; background: var(--enamel); color: var(--ink); }
 .shore button:not(.primary, .plain):enabled:hover { background: #f8e9c4; }
+.shore button kbd { border-color: currentColor; color: inherit; }
 
 dialog { background: var(--enamel); color: var(--ink); }
 .confirm h2 { margin-bottom: 1rem; }
@@ -71,4 +72,9 @@ aside { display: flex; flex-direction: column; gap: 0.8rem; padding-top: 0.3rem;
   h1 { top: 0.6rem; width: 6.4em; font-size: 1.15rem; }
   .shore { grid-template-columns: minmax(0, 1fr); align-content: start; gap: 0.8rem; padding-inline: 0.5rem; }
   .workshop { height: max(21.5rem, 100svh - 22.5rem); }
+}
+
+/* The sign's buttons are taller on a touch screen. */
+@media (max-width: 860px) and (pointer: coarse) {
+  .workshop { height: max(21.5rem, 100svh - 23.1rem); }
 }

@@ -26,10 +26,11 @@ footer > button.anchor {
   padding: 0 0.25rem;
   border-radius: var(--radius);
   background: var(--paint);
+  color: var(--ink);
   font-size: 0.85rem;
   font-weight: 600;
 }
-.anchor:disabled { opacity: 0.45; }
+.anchor:disabled { opacity: 0.6; }
 strong { white-space: nowrap; }
 .turn { padding: 0.05em 0.5em; border-radius: 1em; background: var(--paint); }
 small { color: var(--faded-ink); font-size: 0.75rem; }
@@ -37,4 +38,8 @@ small { color: var(--faded-ink); font-size: 0.75rem; }
 @media (max-width: 860px) {
   .coach { min-height: 9.6rem; padding-block: 0.8rem; }
   p { font-size: 0.82rem; }
+}
+
+@media (max-width: 350px) {
+  footer { gap: 0.2rem; }
 }

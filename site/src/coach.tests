@@ -1,4 +1,4 @@
-import test_tabs { BrowserTab, css, role, wait }
+import test_tabs { BrowserTab, css, open_blank_tab, role, wait }
 import ./calendar { day_name }
 import ./helpers {
   berths, click_night, drag_edge, drawn_tiles, open_voyage, point_at_night, point_at_sail,
@@ -256,8 +256,12 @@ test "a finger drops Mango's anchor while another is towing Taro" {
 
 test "the friends' sign names each anchor and its key, and fits a phone" {
   set_time_limit(120s)
-  tab = race_a_friend()
-  tab.resize(360, 740)
+  tab = open_blank_tab()
+  if each(false, true) { tab.add_touch_screen() }
+  tab.resize(each(320, 360), 740)
+  tab.visit("/?voyage=7")
+  tab.click("Play a friend")
+  tab.click("Launch the canoes")
   wait(1s)
   expect tab.texts(css("button.anchor")) == ["Mango E", "Taro L"]
   for part in ["html", ".coach footer", "button.side-mango", "button.side-taro"] {
