@@ -4,6 +4,7 @@ import widgets/shortcuts { Command, Keys }
 import ./game
 import ./scoring { Side }
 import ./steering { Direction }
+import ./voyage { Rival }
 
 type Move = paddle(Side, Direction) | drop_anchor(Side)
 
@@ -13,13 +14,11 @@ pub table anchor_key(side: Side) -> Keys {
   :taro  => "l"
 }
 
-var listener = shortcuts.Listener()
-
-live arrow_side: Side = if game.current.rival == :friend { :taro } else { :mango }
-
-live commands = strokes(:mango, ["a", "d", "w", "s"])
-  + strokes(@arrow_side, ["left", "right", "up", "down"])
-  + anchors()
+fn commands(rival: Rival) -> List<Command<Move>> {
+  letters = strokes(:mango, ["a", "d", "w", "s"])
+  arrows = strokes(if rival == :friend { :taro } else { :mango }, ["left", "right", "up", "down"])
+  if rival == :friend { letters + arrows + anchors() } else { letters + arrows }
+}
 
 fn strokes(side: Side, keys: [Keys]) -> List<Command<Move>> {
   Direction.all.map(direction => {
@@ -32,15 +31,20 @@ fn strokes(side: Side, keys: [Keys]) -> List<Command<Move>> {
 }
 
 fn anchors() -> List<Command<Move>> {
-  if game.current.rival == :neighbor { return [] }
   Side.all.map(side => {
     Command { id: Move.drop_anchor(side), label: "Drop anchor", keys: anchor_key(side) }
   })
 }
 
+fn move_for(event: KeyEvent, rival: Rival) -> Move? {
+  // No command takes two keys in a row, so the listener has nothing to remember.
+  var listener = shortcuts.Listener()
+  listener.press(event, commands(rival))
+}
+
 pub fn press(event: KeyEvent) {
   if not game.is_racing { return }
-  move = @listener.press(event, @commands) else return
+  move = move_for(event, game.current.rival) else return
   match move {
     :paddle(side, direction) => steering.paddle(side, direction)
     :drop_anchor(side) => game.drop_anchor(side)
