@@ -5,3 +5,7 @@ test "in a French layout, the key that types a paddles left, from Q's position" 
   expect meaning("a", "KeyQ") == :paddle(:mango, :left)
   expect meaning("q", "KeyA") is none
 }
+
+test "in a Russian layout, the key in D's position paddles right" {
+  expect meaning("в", "KeyD") == :paddle(:mango, :right)
+}
