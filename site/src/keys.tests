@@ -9,3 +9,35 @@ test "in a French layout, the key that types a paddles left, from Q's position" 
 test "in a Russian layout, the key in D's position paddles right" {
   expect meaning("в", "KeyD") == :paddle(:mango, :right)
 }
+
+const positions = ["KeyW", "KeyA", "KeyS", "KeyD", "KeyE", "KeyL"]
+
+const moves: List<Move> = [
+  :paddle(:mango, :up), :paddle(:mango, :left), :paddle(:mango, :down), :paddle(:mango, :right),
+  :drop_anchor(:mango), :drop_anchor(:taro),
+]
+
+test "the letters of other alphabets paddle and anchor by their positions" {
+  letters = each(
+    ["ц", "ф", "ы", "в", "у", "д"],  // Russian
+    ["Ц", "Ф", "І", "В", "У", "Д"],  // Ukrainian, with Caps Lock
+    ["ς", "α", "σ", "δ", "ε", "λ"],  // Greek
+    ["ص", "ش", "س", "ي", "ث", "م"],  // Arabic
+    ["ไ", "ฟ", "ห", "ก", "ำ", "ส"],  // Thai
+    // Hindi, whose vowels are combining marks
+    ["\u{0948}", "\u{094b}", "\u{0947}", "\u{094d}", "ा", "त"],
+  )
+  for i, code in positions {
+    key = letters[i]
+    expect meaning(key, code) == moves[i]
+    expect meaning(key, "KeyQ") is none and meaning(key, "Semicolon") is none
+    expect move_for(KeyEvent { key, code, ctrl: true }, :friend) is none
+  }
+}
+
+test "Latin letters go by letter wherever they are, and nothing else goes by position" {
+  for code in positions {
+    for i, key in ["w", "a", "s", "d", "e", "l"] { expect meaning(key, code) == moves[i] }
+    for key in ["z", "é", "ğ", "ı", ".", "€", "Dead", ""] { expect meaning(key, code) is none }
+  }
+}
