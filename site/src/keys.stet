@@ -1,5 +1,6 @@
 // The keys that paddle and anchor the canoes. They work wherever the focus is, since a race leaves
 // no time to move it.
+import unicode
 import widgets/shortcuts { Command, Keys }
 import ./game
 import ./scoring { Side }
@@ -39,7 +40,17 @@ fn anchors() -> List<Command<Move>> {
 fn move_for(event: KeyEvent, rival: Rival) -> Move? {
   // No command takes two keys in a row, so the listener has nothing to remember.
   var listener = shortcuts.Listener()
-  listener.press(event, commands(rival))
+  listener.press(KeyEvent { ..event, key: latin_key(event) }, commands(rival))
+}
+
+// A letter of another alphabet stands for the one that an American keyboard has in its position.
+fn latin_key(event: KeyEvent) -> Text {
+  letter = event.code.strip_prefix("Key") else return event.key
+  for typed in event.key.chars {
+    if unicode.script(typed) is not :latin | :common { return letter.lower_ascii() }
+  }
+
+  event.key
 }
 
 pub fn press(event: KeyEvent) {
