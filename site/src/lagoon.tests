@@ -1,6 +1,6 @@
 import test_tabs { BrowserTab, css, wait }
 import ./helpers {
-  attribute, click_night, drag_edge, drawn_tiles, open_voyage, point_at_night, tile_under,
+  attribute, click_night, drag_edge, drawn_tiles, open_voyage, point_at_night, race_to, tile_under,
   wait_for_catch,
 }
 
@@ -114,6 +114,15 @@ test "the logbook lists the past risings, and shows each in the lagoon" {
   expect ((dot.x + dot.width / 2.0 - track.x) / track.width).is_near(295.5 / 365.0, 0.005)
   tab.click("13 October, year 3")
   expect tab.texts(css(".caption strong")) == ["13 October, year 3"]
+}
+
+test "the logbook gains year 5 at the catch" {
+  set_time_limit(120s)
+  tab = open_voyage()
+  race_to(tab, 1700)
+  expect tab.texts(css(".logbook .date"))
+    == ["4 October", "23 October", "13 October", "2 October", "21 October"]
+  expect tab.texts(css(".logbook button:last-child > :first-child")) == ["Year 5"]
 }
 
 test "the drift doesn't run off the wall while a sweep waits in a hidden tab" {

@@ -1,12 +1,14 @@
-// The dates of the past risings, each marked on a line that runs from January to December.
-import ./calendar { date, day_of, full_date, year_length, year_of }
+// The dates of the risings so far, each marked on a line that runs from January to December.
+import ./calendar { Night, date, day_of, full_date, year_length, year_of }
 import ./game
 import ./scrubbing
 
 pub view Logbook() {
+  live latest: List<Night> = if game.stage == :landed { [game.round.today] } else { [] }
+
   <section class="logbook">
     <h3>"The palolo rose on"</h3>
-    for night in game.reef.past_risings() {
+    for night in game.reef.past_risings() + @latest {
       percent = (F64(day_of(night)) + 0.5) * 100.0 / F64(year_length)
       <button
         class="plain"
