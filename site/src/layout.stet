@@ -14,6 +14,12 @@ pub const gutter = 20.0
 // The room that's kept for the handle on the widest wall.
 const handle_width = 24.0
 
+// The room that a month's name takes. The plumb line's bob hangs this far into next year.
+const name_width = 19.0
+const name_height = 11.0
+pub const bob_width = 12.0
+pub const bob_depth = 20.0
+
 pub data Layout { fold: Fold, width: F64, height: F64 }
 
 pub data Area { x: F64, y: F64, width: F64, height: F64 }
@@ -79,6 +85,20 @@ pub fn Layout.night_at(self, x: F64, y: F64) -> Night? {
 pub fn Layout.depth(self, night: Night) -> F64 {
   rows_down = F64(night * slivers) / F64(@fold) - F64(@past_rows())
   @past_height() + rows_down * (if rows_down < 0.0 { @short_row() } else { @tall_row() })
+}
+
+// Where the name of the month that starts on `night` begins. It steps aside from the bob of a plumb
+// line, and onto its own month's tiles if there's room.
+pub fn Layout.name_x(self, night: Night, plumb_line: Int?) -> F64 {
+  tile = @tile(night)
+  furthest = @right_edge() - name_width
+  x = min(tile.x + 1.5, furthest)
+  line = @x_of(plumb_line else return x)
+  reach = bob_width / 2.0 + 2.0
+  (before, after) = (line - reach - name_width, line + reach)
+  is_below = tile.middle().1 - name_height / 2.0 > @past_height() + bob_depth + 1.0
+  if is_below or x <= before or x >= after { return x }
+  if after <= furthest { after } else { before }
 }
 
 fn whole(number: F64) -> i32 { i32(number.floor().to_int_clamped(-1_000_000, 1_000_000)) }

@@ -14,3 +14,18 @@ test "the middle of a tile belongs to its night" (night: Night, width: Fold, ext
   expect layout.night_at(x, y) == night
   expect x < layout.right_edge() < layout.width and 0.0 < y < layout.height
 }
+
+test "wherever the plumb line hangs, each month's name is on the wall and clear of its bob" {
+  (width, height) = each((304.0, 300.0), (904.0, 520.0), (1100.0, 1000.0))
+  layout = Layout { fold: each(26_430, 27_270, 29_530, 34_870), width, height }
+  for line in 0..layout.fold by 250 {
+    for month in calendar.Month.all {
+      night = first_blank + month.first_day
+      (x, y) = (layout.name_x(night, line), layout.tile(night).middle().1)
+      is_beside = x + 19.0 < layout.x_of(line) - 6.0 or x > layout.x_of(line) + 6.0
+      is_below = y - 5.0 > layout.past_height() + 20.0
+      expect (is_beside or is_below) and gutter <= x <= layout.right_edge() - 19.0
+      if y > layout.past_height() + 30.0 { expect x == layout.name_x(night, none) }
+    }
+  }
+}

@@ -2,6 +2,7 @@
 import ./calendar { Night }
 import ./folding
 import ./game
+import ./layout { bob_depth, bob_width }
 import ./scoring { Side }
 import ./scrubbing
 import ./shapes
@@ -14,7 +15,7 @@ pub view PlumbLine() {
   <g class="plumb" transform="translate({folding.layout.x_of(game.reef.plumb_line())} 0)">
     <path class="glow" d="M0 0V{@length}"/>
     <path class="cord" d="M0 0V{@length}"/>
-    <path class="bob" d="M0 {@length - 3.0}l6 7l-6 16l-6 -16z"/>
+    <path class="bob" d="M0 {@length + bob_depth}l{bob_width / 2.0} -16L0 {@length - 3.0}l{-bob_width / 2.0} 7z"/>
   </g>
 }
 

@@ -76,6 +76,8 @@ view Tiles() {
 }
 
 view Labels() {
+  live line: Int? = if folding.is_lined_up { game.reef.plumb_line() } else { none }
+
   for year in 0..=past_years {
     y = folding.layout.depth(year * year_length + year_length / 2)
     <text class="year" transform="translate(9 {y}) rotate(-90)">
@@ -87,7 +89,7 @@ view Labels() {
     night = first_blank + month.first_day
     if night <= game.round.today { continue }
     tile = folding.layout.tile(night)
-    x = min(tile.x + 1.5, folding.layout.right_edge() - 19.0)
+    x = folding.layout.name_x(night, @line)
     <text class="month" x={x} y={tile.middle().1}>{month.title.first_bytes(3)}</text>
   }
 }

@@ -1,6 +1,7 @@
 import test_tabs { BrowserTab, css, wait }
 import ./helpers {
-  DrawnTile, attribute, number, drag_edge, drawn_tiles, home_risings, open_voyage, tile_under,
+  DrawnTile, attribute, number, drag_edge, drawn_tiles, home_risings, open_voyage, race_to,
+  tile_under,
 }
 import ./shapes
 
@@ -119,6 +120,22 @@ test "each month's name is on its first blank tile" {
     label = css(".month", text: name)
     expect 0.0 < tiles[night].x - number(attribute(tab, label, "x")) < 10.0
     expect tiles[night].y.is_near(number(attribute(tab, label, "y")), 0.1)
+  }
+}
+
+test "the plumb line's bob covers no month's name at voyage 7's Plum Shoals" {
+  set_time_limit(120s)
+  tab = open_voyage()
+  race_to(tab, 1753)
+  tab.click("Sail on to Plum Shoals")
+  wait(2s)
+  drag_edge(tab, -11.7)
+  tab.pointer_up()
+  for (width, height) in [(1280, 800), (1920, 1080), (360, 740), (320, 740)] {
+    tab.resize(width, height)
+    wait(1s)
+    (bob, names) = (tab.bounding_box(css(".bob")), tab.bounding_boxes(css(".month")))
+    expect names.size == 12 and not names.any(name => name.overlaps(bob))
   }
 }
 
