@@ -31,7 +31,7 @@ footer > button.anchor {
   font-weight: 600;
 }
 .anchor:disabled { opacity: 0.6; }
-strong { white-space: nowrap; }
+strong, .letters { white-space: nowrap; }
 .turn { padding: 0.05em 0.5em; border-radius: 1em; background: var(--paint); }
 small { color: var(--faded-ink); font-size: 0.75rem; }
 

@@ -71,7 +71,8 @@ view Racing() {
     <p>
       "A tap moves "
       <strong class="turn side-{steering.turn.name}">{game.current.name(steering.turn)}</strong>
-      ". Or use W A S D for Mango, and the arrows for Taro. " <Season/>
+      ". Or use " <span class="letters">"W A S D"</span> " for Mango, and the arrows for Taro. "
+      <Season/>
     </p>
   }
   <footer>

@@ -272,6 +272,15 @@ test "the friends' sign names each anchor and its key, and fits a phone" {
   expect sign.y + sign.height < 740.0
 }
 
+test "the sign keeps W A S D on one line, at any width" {
+  set_time_limit(120s)
+  tab = race_a_friend()
+  for width in [320, 340, 360, 375, 390, 412, 1280] {
+    tab.resize(width, 740)
+    expect tab.bounding_box(css(".coach p span", text: "W A S D")).height < 20.0
+  }
+}
+
 test "against Rufus, one press drops both anchors, and the friends' keys drop none" {
   set_time_limit(120s)
   tab = open_voyage()

@@ -1,5 +1,7 @@
 import test_tabs { css, role, wait }
-import ./helpers { drawn_tiles, expect_a_tidy_dialog, open_voyage, race_to, tile_under }
+import ./helpers {
+  drawn_tiles, expect_a_tidy_dialog, open_voyage, race_to, tile_under, wait_for_catch,
+}
 
 with test_tabs
 
@@ -27,6 +29,24 @@ test "a whole voyage ends in a tally of its four reefs, and another can begin" {
   tab.click("Sail again")
   expect tab.count(role(:dialog)) == 0 and tab.is_visible("Reef 1 of 4")
   expect tab.texts(css(".total")) == ["0 buckets", "0 buckets"]
+}
+
+test "between friends, the tally's heading stands clear of its table" {
+  set_time_limit(240s)
+  tab = open_voyage()
+  tab.click("Play a friend")
+  for _ in 0..4 {
+    wait(1s)
+    tab.click("Launch the canoes")
+    for key in ["d", "right", "e", "l"] { tab.press(key) }
+    wait_for_catch(tab)
+    wait(1s)
+    tab.click(css(".coach button"))
+  }
+
+  wait(1s)
+  heading = tab.bounding_box(css("dialog h2"))
+  expect tab.bounding_box(css("dialog table")).y - (heading.y + heading.height) >= 12.0
 }
 
 test "the next reef starts afresh, even after a double click, and there Rufus catches on" {
