@@ -15,6 +15,17 @@ test "the help stops the clock, and links to this voyage" {
   expect tab.texts(role(:timer)) == ["19"]
 }
 
+test "the help gives the keys" {
+  set_time_limit(120s)
+  tab = open_voyage()
+  tab.click("How to play")
+  for words in ["the arrows scrub", "Mango paddles with W A S D", "Taro paddles with the arrows"] {
+    expect tab.has_text(role(:dialog), words)
+  }
+
+  expect tab.texts(css("dialog kbd:not(:has(kbd))")) == ["E", "L"]
+}
+
 test "a link with an odd voyage number still opens a reef" {
   set_time_limit(120s)
   for number in ["worms", "-9223372036854775808", "99999999999999999999"] {

@@ -1,6 +1,8 @@
 // How to play.
 import widgets/dialog
+import widgets/shortcuts { KeyCaps }
 import ./game
+import ./keys { anchor_key }
 
 pub view Help(on.close) {
   <dialog.Dialog class="help" aria-label="How to play" on.close={on.close()}>
@@ -31,10 +33,22 @@ pub view Help(on.close) {
       "nights, 2 within a week, and otherwise 1. If they're equally near, both fill up. Whoever "
       "has more after four reefs wins."
     </p>
+    <h3>"The keys"</h3>
+    <p>
+      "On the wall, the arrows scrub, and on its edge they refold. In a race, the arrows or "
+      <Letters/> " paddle your canoe. Between friends, Mango paddles with " <Letters/>
+      " and drops anchor with " <KeyCaps keys={anchor_key(:mango)}/>
+      ", and Taro paddles with the arrows and drops anchor with "
+      <KeyCaps keys={anchor_key(:taro)}/> "."
+    </p>
     <p>
       "To give someone else these same reefs, send them the link to "
       <a href="?voyage={game.current.number}" target="_blank">"voyage {game.current.number}"</a> "."
     </p>
     <footer><button class="primary" on.click={on.close()}>"To the reef"</button></footer>
   </dialog.Dialog>
+}
+
+view Letters() {
+  <span class="letters">"W A S D"</span>
 }
