@@ -14,7 +14,7 @@ pub table Leg | title: Str    | hue: Int | seconds: Int {
   last        | "Far Indigo"  | 242      | 10
 }
 
-type ClearReef = Reef where not has_false_column(it)
+type ClearReef = Reef where not it.evidence().has_false_column()
 
 const home_month = 29_530
 
@@ -43,7 +43,7 @@ pub fn invent(voyage: Int, leg: Leg) -> Reef {
   // Wherever the edge comes to rest, the risings stand in a column only if that's the lunar month.
   claim every wanted: Int {
     width = fold.settle(wanted, result.month())
-    (result.scatter(width) < slivers) == (width == result.month())
+    (result.evidence().scatter(width) < slivers) == (width == result.month())
   }
 
   // The home reef has our own moon, and its worms rise in October.
@@ -68,30 +68,10 @@ fn draw(voyage: Int, leg: Leg, tries: Int) -> ClearReef {
   spare = spare_for(voyage, leg)
   for _ in 0..tries {
     rule = if leg == :home { home_rule(edit rng) } else { strange_rule(spare.month(), edit rng) }
-    if Reef.of(rule) is some(found) and not has_false_column(found) { return found }
+    if Reef.of(rule) is some(found) and not found.evidence().has_false_column() { return found }
   }
 
   spare
-}
-
-// By chance, four risings can line up at a width that has nothing to do with the moon, and that
-// column could point to the wrong night. Away from the month, the wall rests on tenths of a night.
-fn has_false_column(reef: Reef) -> Bool {
-  claim result or every wanted: Int { not is_false_column(reef, fold.settle(wanted, reef.month())) }
-
-  for notches in fold.narrowest / fold.notch..=fold.widest / fold.notch {
-    if is_false_column(reef, fold.settle(notches * fold.notch, reef.month())) { return true }
-  }
-
-  prove every wanted: Int { not is_false_column(reef, fold.settle(wanted, reef.month())) } by {
-    fold.rests_by_notches(wanted, reef.month())
-  }
-
-  false
-}
-
-fn is_false_column(reef: Reef, width: Fold) -> Bool {
-  width != reef.month() and reef.scatter(width) < slivers
 }
 
 // This decides a leg's moon.

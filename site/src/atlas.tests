@@ -17,21 +17,21 @@ test "the risings start out scattered, and line up only at the lunar month" (
   leg: Leg,
 ) {
   found = invent(voyage, leg)
-  expect found.scatter(opening_fold(found)) > 8 * slivers
+  expect found.evidence().scatter(opening_fold(found)) > 8 * slivers
   for wanted in fold.narrowest..=fold.widest by 100 {
     width = fold.settle(wanted, found.month())
-    expect (found.scatter(width) < slivers) == (width == found.month())
+    expect (found.evidence().scatter(width) < slivers) == (width == found.month())
   }
 }
 
 test "voyage 49198 passes over a rule whose risings also line up at 27.3 nights" {
-  expect invent(49_198, :home).scatter(27_300) >= slivers
+  expect invent(49_198, :home).evidence().scatter(27_300) >= slivers
 }
 
 test "if no draw is fair, each leg gets the spare reef of the same moon" (voyage: Int, leg: Leg) {
   spare = draw(voyage, leg, 0)
   expect spare.month() == invent(voyage, leg).month()
-  expect spare.scatter(opening_fold(spare)) > 8 * slivers
+  expect spare.evidence().scatter(opening_fold(spare)) > 8 * slivers
   if leg == :home { expect month_of(day_of(spare.next_rising())) == :october }
 }
 
@@ -46,7 +46,7 @@ test "under each moon, over one draw in twenty is fair" {
         strange_rule(spare.month(), edit rng)
       }
 
-      if Reef.of(rule) is some(found) and not has_false_column(found) { fair += 1 }
+      if Reef.of(rule) is some(found) and not found.evidence().has_false_column() { fair += 1 }
     }
 
     expect fair > 50

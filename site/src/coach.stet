@@ -132,7 +132,7 @@ view AnchorButton(side: Side) {
 }
 
 view Season() {
-  live season = game.reef.season()
+  live season = game.reef.evidence().season()
 
   "Past risings fell between "
   <strong>{day_name(@season.least)}</strong>

@@ -12,7 +12,7 @@ import ./steering
 pub view PlumbLine() {
   live length = folding.layout.past_height()
 
-  <g class="plumb" transform="translate({folding.layout.x_of(game.reef.plumb_line())} 0)">
+  <g class="plumb" transform="translate({folding.layout.x_of(game.reef.evidence().plumb_line())} 0)">
     <path class="glow" d="M0 0V{@length}"/>
     <path class="cord" d="M0 0V{@length}"/>
     <path class="bob" d="M0 {@length + bob_depth}l{bob_width / 2.0} -16L0 {@length - 3.0}l{-bob_width / 2.0} 7z"/>

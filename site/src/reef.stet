@@ -1,6 +1,7 @@
 // A reef is a rule whose past gives enough evidence to find its next rising.
-import ./calendar { Day, NextYearNight, Night, day_of, first_blank, past_years, slivers }
-import ./fold { Fold, crosses, offset_of }
+import ./calendar { NextYearNight, Night, day_of, first_blank, past_years, slivers }
+import ./evidence { Evidence }
+import ./fold { crosses, offset_of }
 import ./moon { LunarMonth, Moon }
 import ./rule { Rule }
 
@@ -15,15 +16,11 @@ const clearance = slivers / 5
 pub type Reef { rule: Rule }
   claim is_fair(@rule)
 
-// The least and the greatest of some measurements.
-pub data Span { least: Int, most: Int }
-
-pub fn Span.has(self, value: Int) -> Bool { @least <= value <= @most }
-
-fn past_span(rule: Rule, measure: fn(Night) -> Int) -> Span {
-  (a, b) = (measure(rule.rising(0)), measure(rule.rising(1)))
-  (c, d) = (measure(rule.rising(2)), measure(rule.rising(3)))
-  Span { least: min(min(a, b), min(c, d)), most: max(max(a, b), max(c, d)) }
+fn evidence_for(rule: Rule) -> Evidence {
+  Evidence {
+    month: rule.moon.month,
+    risings: List.filled_by(past_years, year => rule.rising(year)),
+  }
 }
 
 // The next rising must hold no surprise, either in its date or in its place along the row. Its date
@@ -33,16 +30,13 @@ fn past_span(rule: Rule, measure: fn(Night) -> Int) -> Span {
 fn is_fair(rule: Rule) -> Bool {
   month = rule.moon.month
   next = rule.rising(past_years)
-  season = past_span(rule, night => day_of(night))
-  offsets = past_span(rule, night => offset_of(night, month))
+  seen = evidence_for(rule)
   margin <= offset_of(next, month) <= month - margin
-    and season.least < day_of(next) < season.most
-    and past_span(rule, night => (day_of(night) - day_of(next)).abs()).least >= 2
-    and offsets.has(offset_of(next, month))
-    and clearance <= middle_of_column(offsets) - offset_of(next, month) <= slivers - clearance
+    and seen.season().least < day_of(next) < seen.season().most
+    and seen.risings.all(night => (day_of(night) - day_of(next)).abs() >= 2)
+    and seen.offsets(month).has(offset_of(next, month))
+    and clearance <= seen.plumb_line() - offset_of(next, month) <= slivers - clearance
 }
-
-fn middle_of_column(offsets: Span) -> Int { (offsets.least + offsets.most + slivers) / 2 }
 
 // Returns none if the rule's past would leave a player guessing, or give the date away.
 pub fn Reef.of(rule: Rule) -> Reef? {
@@ -77,48 +71,17 @@ pub fn Reef.next_rising(self) -> NextYearNight {
   @rule.rising(past_years)
 }
 
-// The earliest and the latest days of the year on which the palolo have risen so far.
-pub fn Reef.season(self) -> Span {
-  claim every night in @past_risings() { result.least <= day_of(night) <= result.most }
-  claim any night in @past_risings() { day_of(night) == result.least }
-  claim any night in @past_risings() { day_of(night) == result.most }
+pub fn Reef.evidence(self) -> Evidence {
+  claim result.month == @month() and result.risings == @past_risings()
 
-  past_span(@rule, night => day_of(night))
-}
-
-// How many slivers lie between the leftmost and the rightmost of the past risings.
-pub fn Reef.scatter(self, fold: Fold) -> Int {
-  spec past = @past_risings()
-  claim every a in past {
-    every b in past { offset_of(a, fold) - offset_of(b, fold) <= result }
-  }
-
-  claim any a in past {
-    any b in past { offset_of(a, fold) - offset_of(b, fold) == result }
-  }
-
-  // At the lunar month they stand in a column, since the plumb line passes through them all.
-  claim if fold == @month() { result < slivers }
-
-  prove every year in 0..past_years { crosses(@plumb_line(), @rule.rising(year), @month()) }
-  offsets = past_span(@rule, night => offset_of(night, fold))
-  offsets.most - offsets.least
-}
-
-// Where a vertical line passes through all the past risings, on a wall folded at the lunar month.
-pub fn Reef.plumb_line(self) -> Int {
-  claim every year in 0..past_years { crosses(result, @rule.rising(year), @month()) }
-
-  // It's placed by the past alone, halfway across the column of the risings so far.
-  spec offsets = @past_risings().map(night => offset_of(night, @month()))
-  claim any left in offsets {
-    any right in offsets {
-      result == (left + right + slivers) / 2 and every offset in offsets { left <= offset <= right }
-    }
-  }
+  // At the lunar month, the plumb line passes through all the past risings.
+  claim every year in 0..past_years { crosses(result.plumb_line(), @rule.rising(year), @month()) }
+  claim result.scatter(@month()) < slivers
 
   // It never just grazes the next rising's tile.
-  claim every slip in -200..200 { crosses(result + slip, @next_rising(), @month()) }
+  claim every slip in -200..200 {
+    crosses(result.plumb_line() + slip, @next_rising(), @month())
+  }
 
   prove every year in 0..past_years {
     (offset_of(@rule.rising(year), @month()) - offset_of(@next_rising(), @month())).abs() < slivers
@@ -135,7 +98,7 @@ pub fn Reef.plumb_line(self) -> Int {
     like_moons_line_up(@rule.moon, @rule.rising(a), @rule.rising(b))
   }
 
-  middle_of_column(past_span(@rule, night => offset_of(night, @month())))
+  evidence_for(@rule)
 }
 
 // On a wall that's folded at the lunar month, moons of one age are less than a tile apart.
@@ -150,14 +113,15 @@ proof fn like_moons_line_up(sky: Moon, a: Night, b: Night) {
 // A player can always find the answer by eye. Of next year's tiles, exactly one is both under the
 // plumb line and within the dates of the past risings, and the palolo rise on that one.
 pub proof fn the_past_points_to_one_night(reef: Reef, night: NextYearNight) {
-  claim (crosses(reef.plumb_line(), night, reef.month()) and reef.season().has(day_of(night)))
+  spec seen = reef.evidence()
+  claim (crosses(seen.plumb_line(), night, reef.month()) and seen.season().has(day_of(night)))
     == reef.rule.rises_on(night)
 
   // The past dates span less than a row.
-  prove (reef.season().most - reef.season().least) * slivers < reef.month()
+  prove (seen.season().most - seen.season().least) * slivers < reef.month()
 
   // So any other tile under the line is too far from the next rising to be among them.
-  proof fold.a_line_meets_a_row_once(reef.plumb_line(), night, reef.next_rising(), reef.month())
+  proof fold.a_line_meets_a_row_once(seen.plumb_line(), night, reef.next_rising(), reef.month())
 }
 
 // Nor can a player be misled. Any rule that explains the past under this moon predicts that night.

@@ -1,3 +1,4 @@
+import ./evidence { Span }
 import ./moon { Moon }
 
 fn october_rule(head_start: Int) -> Rule {
@@ -8,9 +9,9 @@ test "a reef knows its past, and its next rising" {
   reef = Reef.of(october_rule(10_000)) else panic("this rule is fair")
   expect reef.past_risings() == [278, 662, 1017, 1371]
   expect reef.next_rising() == 1755
-  expect reef.season() == Span { least: 276, most: 297 }
-  expect reef.scatter(29_530) == 750 and reef.scatter(40_000) == 27_000
-  expect reef.plumb_line() == 13_105
+  expect reef.evidence().season() == Span { least: 276, most: 297 }
+  expect reef.evidence().scatter(29_530) == 750 and reef.evidence().scatter(40_000) == 27_000
+  expect reef.evidence().plumb_line() == 13_105
 }
 
 test "a rule is refused if its next rising is earlier or later than any so far" {

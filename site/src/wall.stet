@@ -76,7 +76,7 @@ view Tiles() {
 }
 
 view Labels() {
-  live line: Int? = if folding.is_lined_up { game.reef.plumb_line() } else { none }
+  live line: Int? = if folding.is_lined_up { game.reef.evidence().plumb_line() } else { none }
 
   for year in 0..=past_years {
     y = folding.layout.depth(year * year_length + year_length / 2)
