@@ -1,7 +1,8 @@
 // A reef is a rule whose past gives enough evidence to find its next rising.
-import ./calendar { NextYearNight, Night, day_of, first_blank, past_years, slivers }
+import ./calendar { NextYearNight, Night, Year, day_of, first_blank, past_years, slivers }
 import ./evidence { Evidence }
-import ./fold { crosses, offset_of }
+import ./fold { Fold, crosses, offset_of }
+import ./hazards { Hazards }
 import ./moon { LunarMonth, Moon }
 import ./rule { Rule }
 
@@ -12,37 +13,61 @@ const margin = 2 * slivers
 // eye.
 const clearance = slivers / 5
 
-// The rule is private, since it gives the next rising away.
-pub type Reef { rule: Rule }
-  claim is_fair(@rule)
+// The palolo's season and the jellyfish's open at least this many days apart. Each lasts a month.
+pub const seasons_apart = 45
 
-fn evidence_for(rule: Rule) -> Evidence {
-  Evidence {
-    month: rule.moon.month,
-    risings: List.filled_by(past_years, year => rule.rising(year)),
-  }
+// The rule is private, since it gives the next rising away. So are the hazards, which tell glows
+// from risings.
+pub type Reef { rule: Rule, hazards: Hazards }
+  claim is_fair(@rule, @hazards)
+
+fn past_of(rule: Rule) -> List<Night> {
+  [rule.rising(0), rule.rising(1), rule.rising(2), rule.rising(3)]
+}
+
+// Returns none unless the storms, if there are any, hide exactly one rising.
+fn evidence_for(rule: Rule, hazards: Hazards) -> Evidence? {
+  risings = past_of(rule).filter(night => not hazards.is_stormy(night))
+  wanted = if hazards.storms.is_empty() { past_years } else { past_years - 1 }
+  if risings.size == wanted { Evidence { month: rule.moon.month, risings } } else { none }
 }
 
 // The next rising must hold no surprise, either in its date or in its place along the row. Its date
-// can't even equal the earliest or the latest so far, since the moon's months differ by a night,
-// and a second tile of the column could then fit too. Nor can it be within a night of any past
-// date, or there would be no need to fold.
-fn is_fair(rule: Rule) -> Bool {
+// can't even equal the earliest or the latest that was seen, since the moon's months differ by a
+// night, and a second tile of the column could then fit too. Nor can it be within a night of any
+// past date, or there would be no need to fold. The plumb line has to pass through a hidden rising
+// too, since the catch uncovers it.
+fn is_fair(rule: Rule, hazards: Hazards) -> Bool {
   month = rule.moon.month
   next = rule.rising(past_years)
-  seen = evidence_for(rule)
+  seen = evidence_for(rule, hazards) else return false
   margin <= offset_of(next, month) <= month - margin
     and seen.season().least < day_of(next) < seen.season().most
-    and seen.risings.all(night => (day_of(night) - day_of(next)).abs() >= 2)
+    and past_of(rule).all(night => (day_of(night) - day_of(next)).abs() >= 2)
     and seen.offsets(month).has(offset_of(next, month))
     and clearance <= seen.plumb_line() - offset_of(next, month) <= slivers - clearance
+    and past_of(rule).all(night => crosses(seen.plumb_line(), night, month))
+    and are_fair_decoys(rule, hazards)
 }
 
-// Returns none if the rule's past would leave a player guessing, or give the date away.
-pub fn Reef.of(rule: Rule) -> Reef? {
-  claim if result is some(reef) { reef.rule == rule }
+// Jellyfish stand in a column at their own moon's width, where the wall's edge has to be able to
+// rest. At the lunar month they don't even make a rough one.
+fn are_fair_decoys(rule: Rule, hazards: Hazards) -> Bool {
+  jellyfish = hazards.jellyfish else return true
+  (month, width) = (rule.moon.month, jellyfish.moon.month)
+  glows = Evidence { month: width, risings: hazards.glows() }
+  (jellyfish.opening - rule.opening).abs() >= seasons_apart
+    and not glows.risings.any(night => hazards.is_stormy(night))
+    and fold.settle(width, month) == width
+    and glows.scatter(width) < slivers
+    and glows.scatter(month) >= 3 * slivers
+}
 
-  if is_fair(rule) { Reef { rule } } else { none }
+// Returns none if what's seen of the past would leave a player guessing, or give the date away.
+pub fn Reef.of(rule: Rule, hazards: Hazards = Hazards {}) -> Reef? {
+  claim if result is some(reef) { reef.rule == rule and reef.hazards == hazards }
+
+  if is_fair(rule, hazards) { Reef { rule, hazards } } else { none }
 }
 
 pub fn Reef.month(self) -> LunarMonth { @rule.moon.month }
@@ -56,11 +81,13 @@ pub fn Reef.past_risings(self) -> List<Night> {
     result.has(night) == (night < first_blank and @rule.rises_on(night))
   }
 
-  List.filled_by(past_years, year => @rule.rising(year))
+  past_of(@rule)
 }
 
 // This and `next_rising` are the answer to the puzzle, so package.stet says who may call them.
 pub fn Reef.secret_rule(self) -> Rule { @rule }
+
+pub fn Reef.hazards(self) -> Hazards { @hazards }
 
 pub fn Reef.next_rising(self) -> NextYearNight {
   claim every night: NextYearNight { @rule.rises_on(night) == (night == result) }
@@ -72,7 +99,17 @@ pub fn Reef.next_rising(self) -> NextYearNight {
 }
 
 pub fn Reef.evidence(self) -> Evidence {
-  claim result.month == @month() and result.risings == @past_risings()
+  // It has the risings that no storm hid, in order, and nothing else.
+  claim result.month == @month()
+  claim every night: Night {
+    result.risings.has(night)
+      == (night < first_blank and @rule.rises_on(night) and not @hazards.is_stormy(night))
+  }
+
+  claim every i in 1..result.risings.size { result.risings[i - 1] < result.risings[i] }
+
+  // Storms hide exactly one.
+  claim result.risings.size == if @hazards.storms.is_empty() { 4 } else { 3 }
 
   // At the lunar month, the plumb line passes through all the past risings.
   claim every year in 0..past_years { crosses(result.plumb_line(), @rule.rising(year), @month()) }
@@ -98,7 +135,7 @@ pub fn Reef.evidence(self) -> Evidence {
     like_moons_line_up(@rule.moon, @rule.rising(a), @rule.rising(b))
   }
 
-  evidence_for(@rule)
+  evidence_for(@rule, @hazards) else panic("a fair reef has its evidence")
 }
 
 // On a wall that's folded at the lunar month, moons of one age are less than a tile apart.
@@ -111,7 +148,7 @@ proof fn like_moons_line_up(sky: Moon, a: Night, b: Night) {
 }
 
 // A player can always find the answer by eye. Of next year's tiles, exactly one is both under the
-// plumb line and within the dates of the past risings, and the palolo rise on that one.
+// plumb line and within the dates of the seen risings, and the palolo rise on that one.
 pub proof fn the_past_points_to_one_night(reef: Reef, night: NextYearNight) {
   spec seen = reef.evidence()
   claim (crosses(seen.plumb_line(), night, reef.month()) and seen.season().has(day_of(night)))
@@ -124,11 +161,39 @@ pub proof fn the_past_points_to_one_night(reef: Reef, night: NextYearNight) {
   proof fold.a_line_meets_a_row_once(seen.plumb_line(), night, reef.next_rising(), reef.month())
 }
 
-// Nor can a player be misled. Any rule that explains the past under this moon predicts that night.
+// Nor can a player be misled. Any rule that explains the seen risings under this moon predicts that
+// night.
 pub proof fn every_explanation_agrees(reef: Reef, guess: Rule) {
   require guess.moon == reef.rule.moon
-  require every year in 0..past_years { guess.rising(year) == reef.rule.rising(year) }
+  require every night in reef.evidence().risings { guess.rises_on(night) }
   claim guess.rising(past_years) == reef.next_rising()
 
   proof moon.ages_repeat_monthly(guess.moon, guess.rising(past_years), reef.next_rising())
+}
+
+// The jellyfish are never in a storm or in the palolo's season, and they line up at a wrong width.
+pub proof fn jellyfish_are_decoys(reef: Reef) {
+  require reef.hazards.jellyfish is not none
+
+  spec glows = reef.hazards.glows()
+  claim every glow in glows { not reef.hazards.is_stormy(glow) }
+  claim (every glow in glows {
+    every year: Year { day_of(glow) < day_of(reef.rule.rising(year)) }
+  })
+    or (every glow in glows {
+      every year: Year { day_of(glow) > day_of(reef.rule.rising(year)) }
+    })
+
+  claim not stand_in_a_column(glows, reef.month())
+  claim any width: Fold {
+    width != reef.month()
+      and fold.settle(width, reef.month()) == width
+      and stand_in_a_column(glows, width)
+  }
+}
+
+spec fn stand_in_a_column(nights: [Night], width: Fold) -> Bool {
+  every a in nights {
+    every b in nights { offset_of(a, width) - offset_of(b, width) < slivers }
+  }
 }

@@ -1,4 +1,7 @@
+import ./atlas { Leg }
+import ./calendar { date, night_count }
 import ./evidence { Span }
+import ./hazards { Storm }
 import ./moon { Moon }
 
 fn october_rule(head_start: Int) -> Rule {
@@ -26,4 +29,49 @@ test "a rule is refused if the edge of the wall would split its column" {
 test "a rule is refused if its next rising repeats a past date" {
   sky = Moon { month: 31_730, head_start: 10_000 }
   expect Reef.of(Rule { moon: sky, age: 22, opening: 210 }) is none
+}
+
+// Each year has a storm in January, unless it's one of those whose rising is to be hidden.
+pub fn storms_over(rule: Rule, years: [Int]) -> List<Storm> {
+  List.filled_by(past_years, year => {
+    Storm { first: if years.has(year) { day_of(rule.rising(year)) - 20 } else { 0 }, nights: 30 }
+  })
+}
+
+fn stormy(leg: Leg, years: [Int]) -> Reef? {
+  rule = atlas.invent(7, leg).rule
+  Reef.of(rule, hazards: Hazards { storms: storms_over(rule, years) })
+}
+
+test "with its last rising hidden, Plum Shoals still points to 28 November" {
+  reef = stormy(:second, [3]) else panic("this reef is fair")
+  seen = reef.evidence()
+  expect seen.risings.map(date) == ["15 November", "2 December", "22 November"]
+  expect date(reef.past_risings()[3]) == "8 December"
+  for night in first_blank..night_count {
+    expect seen.points_to(night) == (date(night) == "28 November")
+  }
+}
+
+test "no storm can hide Home Lagoon's year 2, since 21 October isn't between the other dates" {
+  expect stormy(:home, [1]) is none
+}
+
+test "storms have to hide one rising, and no more" {
+  expect stormy(:second, []) is none and stormy(:second, [2, 3]) is none
+}
+
+fn with_jellyfish(month: LunarMonth, opening: Int, storms: List<Storm> = []) -> Reef? {
+  jellyfish = Rule { moon: Moon { month, head_start: 0 }, age: 10, opening }
+  Reef.of(atlas.invent(7, :second).rule, hazards: Hazards { storms, jellyfish })
+}
+
+test "jellyfish need a season of their own, clear nights, and a wrong width that the edge rests at" {
+  expect with_jellyfish(33_500, 100)?.hazards.glows() == [111, 479, 848, 1216]
+  expect with_jellyfish(33_500, 290) is none
+  expect with_jellyfish(27_270, 100) is none and with_jellyfish(33_550, 100) is none
+
+  storms = storms_over(atlas.invent(7, :second).rule, [3])
+  expect with_jellyfish(33_500, 100, storms: storms) is not none
+  expect with_jellyfish(33_500, 0, storms: storms) is none
 }
