@@ -106,7 +106,7 @@ fn home_rule(edit rng: Rng) -> Rule {
   Rule { moon: random_moon(home_month, edit rng), age: 22, opening: Month.october.first_day }
 }
 
-fn strange_rule(month: LunarMonth, edit rng: Rng) -> Rule {
+pub fn strange_rule(month: LunarMonth, edit rng: Rng) -> Rule {
   claim result.moon.month == month
 
   Rule {

@@ -65,21 +65,22 @@ pub fn Evidence.points_to(self, night: NextYearNight) -> Bool {
 }
 
 // By chance, the risings can line up at a width that has nothing to do with the moon, and that
-// column could point to the wrong night. Away from the month, the wall rests on tenths of a night.
-pub fn Evidence.has_false_column(self) -> Bool {
-  claim result or every wanted: Int { not @is_false_column(fold.settle(wanted, @month)) }
+// column could point to the wrong night. They count as one if they're less than `gap` apart. Away
+// from the month, the wall rests on tenths of a night.
+pub fn Evidence.has_false_column(self, gap: Int = slivers) -> Bool {
+  claim result or every wanted: Int { not @is_false_column(fold.settle(wanted, @month), gap) }
 
   for notches in fold.narrowest / fold.notch..=fold.widest / fold.notch {
-    if @is_false_column(fold.settle(notches * fold.notch, @month)) { return true }
+    if @is_false_column(fold.settle(notches * fold.notch, @month), gap) { return true }
   }
 
-  prove every wanted: Int { not @is_false_column(fold.settle(wanted, @month)) } by {
+  prove every wanted: Int { not @is_false_column(fold.settle(wanted, @month), gap) } by {
     fold.rests_by_notches(wanted, @month)
   }
 
   false
 }
 
-fn Evidence.is_false_column(self, width: Fold) -> Bool {
-  width != @month and @scatter(width) < slivers
+fn Evidence.is_false_column(self, width: Fold, gap: Int) -> Bool {
+  width != @month and @scatter(width) < gap
 }

@@ -14,7 +14,7 @@ const margin = 2 * slivers
 const clearance = slivers / 5
 
 // The palolo's season and the jellyfish's open at least this many days apart. Each lasts a month.
-pub const seasons_apart = 45
+const seasons_apart = 45
 
 // The rule is private, since it gives the next rising away. So are the hazards, which tell glows
 // from risings.
