@@ -84,10 +84,21 @@ pub fn Reef.past_risings(self) -> List<Night> {
   past_of(@rule)
 }
 
+// The seen risings and the glows, in the order of time, which doesn't tell one kind from the other.
+pub fn Reef.marks(self) -> List<Night> {
+  claim every night: Night {
+    result.has(night) == (@evidence().risings.has(night) or @hazards.glows_on(night))
+  }
+
+  claim result.size >= 3 and every i in 1..result.size { result[i - 1] <= result[i] }
+
+  (@evidence().risings + @hazards.glows()).sorted()
+}
+
 // This and `next_rising` are the answer to the puzzle, so package.stet says who may call them.
 pub fn Reef.secret_rule(self) -> Rule { @rule }
 
-pub fn Reef.hazards(self) -> Hazards { @hazards }
+pub fn Reef.hazards(self) -> read Hazards { @hazards }
 
 pub fn Reef.next_rising(self) -> NextYearNight {
   claim every night: NextYearNight { @rule.rises_on(night) == (night == result) }

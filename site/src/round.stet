@@ -1,17 +1,22 @@
 // One reef's contest, from studying its past to landing the catch.
-import ./calendar { NextYearNight, Night, first_blank }
+import ./calendar { NextYearNight, Night, Year, first_blank, year_of }
+import ./evidence { Evidence }
 import ./reef { Reef }
 import ./scoring { Canoes, Side }
 
 pub type Stage = studying | racing(seconds_left: Int) | sweeping | landed
 
-// `today` is the latest night that has happened. The tiles after it are blank.
+// `today` is the latest night that has happened. The tiles after it are blank. `has_line` is
+// whether the plumb line may be used on this reef, and `examined` has the marks that the lagoon has
+// shown.
 pub type Round {
   pub readonly reef: Reef,
   pub readonly stage: Stage = :studying,
   pub readonly canoes: Canoes = Canoes(),
   pub readonly anchored: List<Side> = [],
   pub readonly today: Night = first_blank - 1,
+  pub readonly has_line: Bool,
+  pub readonly examined: List<Night> = [],
 }
   // Next year stays hidden while a canoe can move, and then time stops on the rising.
   claim match @stage {
@@ -30,6 +35,9 @@ pub type Round {
   claim every method { @reef == old @reef }
   claim every method except [pass_night] { @today == old @today }
   claim every method except [park] { @canoes == old @canoes }
+  // Nothing is told apart unless a player asks.
+  claim every method except [lower_line] { @has_line == old @has_line }
+  claim every method except [examine] { @examined == old @examined }
   // Only `drop_anchor` drops one. Nothing raises it, or moves its canoe.
   claim every method except [drop_anchor] { @anchored == old @anchored }
   claim every method {
@@ -40,20 +48,48 @@ pub type Round {
     }
   }
 
-pub fn Round.new(reef: Reef) -> Round {
+pub fn Round.new(reef: Reef, has_line: Bool = true) -> Round {
   claim result.reef == reef and result.stage == :studying
+  claim result.has_line == has_line and result.examined.is_empty()
 
-  Round { reef }
+  Round { reef, has_line }
 }
 
+// The catch clears every hazard.
+pub fn Round.is_stormy(self, night: Night) -> Bool {
+  claim result == (@stage != :landed and @reef.hazards().is_stormy(night))
+
+  @stage != :landed and @reef.hazards().is_stormy(night)
+}
+
+pub fn Round.is_hazy(self, night: Night) -> Bool {
+  @stage != :landed and @reef.hazards().has_haze and night < first_blank
+}
+
+// A glimmer is a rising or a glow, and nobody has looked to see which.
+pub type Water = empty | glimmer | palolo | jellyfish
+
 // What's known of a night that has happened. `turn` and `light` are the moon's.
-pub data Sighting { age: Int, turn: F64, light: F64, shape: Text, has_risen: Bool }
+pub data Sighting { age: Int, turn: F64, light: F64, shape: Text, water: Water }
 
 pub fn Round.sighting(self, night: Night) -> Sighting? {
   claim never panics
-  claim (result is none) == (night > @today)
+
+  // Every night of a storm gives the same answer, whatever it hides.
+  claim (result is none) == (night > @today or @is_stormy(night))
+
+  // A glow and a rising give the same answer too, until a player has a right to know.
+  spec is_rising = night == @reef.secret_rule().rising(year_of(night))
+  spec is_glow = @stage != :landed and @reef.hazards().glows_on(night)
+  spec is_secret = @reef.hazards().jellyfish is not none
+    and not (@has_line or @stage == :landed or @examined.has(night))
   claim if result is some(seen) {
-    seen.has_risen == (night == @reef.secret_rule().rising(calendar.year_of(night)))
+    match seen.water {
+      :empty => not is_rising and not is_glow
+      :glimmer => is_secret and (is_rising or is_glow)
+      :palolo => not is_secret and is_rising
+      :jellyfish => not is_secret and is_glow and not is_rising
+    }
   }
 
   // The moon is that night's.
@@ -65,15 +101,94 @@ pub fn Round.sighting(self, night: Night) -> Sighting? {
       and identical(seen.light, sky.light(night))
   }
 
-  if night > @today { return none }
+  if night > @today or @is_stormy(night) { return none }
   moon = @reef.secret_rule().moon
   Sighting {
     age: moon.age(night),
     turn: moon.turn(night),
     light: moon.light(night),
     shape: moon.shape_name(night),
-    has_risen: @reef.secret_rule().rises_on(night),
+    water: @water(night),
   }
+}
+
+fn Round.water(self, night: Night) -> Water {
+  is_rising = @reef.secret_rule().rises_on(night)
+  if @stage == :landed {
+    return if is_rising { :palolo } else { :empty }
+  }
+
+  if not is_rising and not @reef.hazards().glows_on(night) { return :empty }
+  if @reef.hazards().jellyfish is not none and not @has_line and not @examined.has(night) {
+    return :glimmer
+  }
+
+  if is_rising { :palolo } else { :jellyfish }
+}
+
+// The nights whose tiles are marked, in the order of time.
+pub fn Round.marks(self) -> List<Night> {
+  claim every night: Night {
+    result.has(night) == (@sighting(night) is some(seen) and seen.water != :empty)
+  }
+
+  claim every i in 1..result.size { result[i - 1] <= result[i] }
+
+  if @stage == :landed { @reef.past_risings() + [@today] } else { @reef.marks() }
+}
+
+// The lagoon is showing this night. While time sweeps forward, it shows no other.
+pub fn Round.examine(edit self, night: Night) {
+  claim @stage == old @stage
+  claim every other: Night {
+    other == night or @examined.has(other) == (old @examined).has(other)
+  }
+
+  claim if (old self).sighting(night)?.water == some(:glimmer) and @stage != :sweeping {
+    @examined.has(night)
+  } else {
+    identical(self, old self)
+  }
+
+  if @stage != :sweeping and @sighting(night)?.water == :glimmer { @examined.push(night) }
+}
+
+// A year's line in the list of risings.
+pub type Entry = unlisted | not_seen | rose(Night)
+
+pub fn Round.entry(self, year: Year) -> Entry {
+  // A date is listed just when its tile says that it's a rising.
+  claim every night: Night {
+    (result == :rose(night))
+      == (year_of(night) == year and @sighting(night)?.water == some(:palolo))
+  }
+
+  // "Not seen" waits until its year has no glimmer, which it would show to be a glow.
+  claim (result == :not_seen)
+    == (@is_stormy(@reef.secret_rule().rising(year)) and every night: Night {
+      year_of(night) != year or @sighting(night)?.water != some(:glimmer)
+    })
+
+  rising = @reef.secret_rule().rising(year)
+  if @is_stormy(rising) {
+    is_telling = @reef.hazards().glows().get(year) is some(glow) and @water(glow) == :glimmer
+    return if is_telling { :unlisted } else { :not_seen }
+  }
+
+  if @sighting(rising)?.water == :palolo { :rose(rising) } else { :unlisted }
+}
+
+// What the plumb line and the sign's dates go by, while they may be shown.
+pub fn Round.evidence(self) -> Evidence? {
+  claim result == if @has_line or @stage == :landed { some(@reef.evidence()) } else { none }
+
+  if @has_line or @stage == :landed { @reef.evidence() } else { none }
+}
+
+pub fn Round.lower_line(edit self) {
+  claim @has_line == (old @has_line or @stage == :studying) and @stage == old @stage
+
+  if @stage == :studying { @has_line = true }
 }
 
 pub fn Round.launch(edit self, seconds: Int) {

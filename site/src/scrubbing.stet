@@ -12,12 +12,12 @@ var is_celebrating = false
 
 pub live night: Night = if game.stage == :sweeping { game.round.today } else { @picked }
 pub live sighting = game.round.sighting(@night)
-pub live has_risen = @sighting?.has_risen else false
+pub live has_risen = @sighting?.water == :palolo
 
 pub live description: Text = match @sighting {
   none => "Still to come"
   some(seen) => {
-    water = if seen.has_risen { "The palolo have risen!" } else { "Empty water." }
+    water = if seen.water == :palolo { "The palolo have risen!" } else { "Empty water." }
     "{water} Moon {seen.age.with_noun("night", "nights")} old, {seen.shape}."
   }
 }
