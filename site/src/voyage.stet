@@ -1,13 +1,20 @@
 // A whole match: a round on each of four reefs, against the neighbor or a friend.
 import random
 import ./atlas { Leg }
-import ./calendar { NextYearNight }
+import ./calendar { NextYearNight, Night }
 import ./neighbor { Hunch }
+import ./open_sea
+import ./reef { Reef }
 import ./round { Round }
 import ./rule { Rule }
 import ./scoring { Canoes, Side }
 
 pub type Rival = neighbor | friend
+pub type Sea = calm | open
+
+pub fn Sea.other(self) -> Sea {
+  if self == :calm { :open } else { :calm }
+}
 
 // A view learns a reef's rule only from its haul.
 pub data Haul { leg: Leg, rule: Rule, rising: NextYearNight, canoes: Canoes }
@@ -19,8 +26,10 @@ pub fn Haul.miss(self, side: Side) -> Int? { @canoes.miss(side, @rising) }
 pub type Voyage {
   pub readonly number: Int,
   pub readonly rival: Rival,
+  pub readonly sea: Sea,
   pub readonly leg: Leg = :home,
   pub readonly round: Round,
+  pub readonly line_lowered_at: Leg? = none,
   earlier_hauls: List<Haul> = [],
   seconds_studied: Int = 0,
 }
@@ -35,8 +44,20 @@ pub type Voyage {
       :sweeping | :landed => false
     }
   }
+  // On the open sea, the plumb line serves just the reef at which it was lowered. It's lowered at
+  // most once, and never after a launch.
+  claim @round.has_line == (@sea == :calm or @line_lowered_at == some(@leg))
+  claim if @line_lowered_at is some(leg) { @sea == :open and Int(leg) <= Int(@leg) }
+  claim every method {
+    @line_lowered_at == old @line_lowered_at
+      or (old @line_lowered_at is none and old @round.stage == :studying)
+  }
+  claim every method except [lower_line] { @line_lowered_at == old @line_lowered_at }
+  claim every method except [sail_on, examine] { @round.examined == old @round.examined }
   // Each part of a voyage is changed only by the methods whose job that is.
-  claim every method { @number == old @number and @rival == old @rival }
+  claim every method {
+    @number == old @number and @rival == old @rival and @sea == old @sea
+  }
   claim every method except [sail_on] { @leg == old @leg and @round.reef == old @round.reef }
   claim every method except [sail_on, park, pass_second] { @round.canoes == old @round.canoes }
   claim every method except [sail_on, pass_night] { @round.today == old @round.today }
@@ -63,13 +84,22 @@ pub type Voyage {
 // On every reef there's still time to answer Rufus's move.
 claim every leg: Leg { leg.seconds >= neighbor.paddling_seconds + 5 }
 
-pub fn Voyage.new(number: Int, rival: Rival) -> Voyage {
+pub fn Voyage.new(number: Int, rival: Rival, sea: Sea = :calm) -> Voyage {
   claim never panics
-  claim result.number == number and result.rival == rival
+  claim result.number == number and result.rival == rival and result.sea == sea
+  claim result.line_lowered_at is none
   claim result.hauls().is_empty() and result.round.stage == :studying
-  claim result.round.reef == atlas.invent(number, :home)
+  claim result.round.reef == reef_for(number, sea, :home)
 
-  Voyage { number, rival, round: Round(atlas.invent(number, :home)) }
+  Voyage { number, rival, sea, round: round_for(number, sea, :home) }
+}
+
+fn reef_for(number: Int, sea: Sea, leg: Leg) -> Reef {
+  if sea == :calm { atlas.invent(number, leg) } else { open_sea.invent(number, leg) }
+}
+
+fn round_for(number: Int, sea: Sea, leg: Leg) -> Round {
+  Round(reef_for(number, sea, leg), has_line: sea == :calm)
 }
 
 pub fn Voyage.name(self, side: Side) -> Text { paddler_name(@rival, side) }
@@ -128,6 +158,31 @@ pub fn Voyage.leaders(self) -> List<Side> {
 pub fn Voyage.next_leg(self) -> Leg? { Leg.all.get(Int(@leg) + 1) }
 
 pub fn Voyage.is_steered_by_hand(self, side: Side) -> Bool { side == :mango or @rival == :friend }
+
+pub fn Voyage.can_lower_line(self) -> Bool {
+  @sea == :open and @line_lowered_at is none and @round.stage == :studying
+}
+
+pub fn Voyage.lower_line(edit self) {
+  claim never panics
+  spec is_ready =
+    old @sea == :open and old @line_lowered_at is none and old @round.stage == :studying
+  claim if is_ready {
+    @round.has_line and @round.stage == :studying
+  } else {
+    identical(self, old self)
+  }
+
+  if not @can_lower_line() { return }
+  @round.lower_line()
+  @line_lowered_at = @leg
+}
+
+pub fn Voyage.examine(edit self, night: Night) {
+  claim never panics
+
+  @round.examine(night)
+}
 
 pub fn Voyage.launch(edit self) {
   claim never panics
@@ -269,13 +324,15 @@ pub fn Voyage.sail_on(edit self) {
     identical(self, old self)
   }
 
-  // The number alone decides the reefs, so a link gives the same ones however they're played.
-  claim if @leg != old @leg { @round.reef == atlas.invent(@number, @leg) }
+  // The number and the sea decide the reefs, so a link gives the same ones however they're played.
+  claim if @leg != old @leg {
+    @round.reef == reef_for(@number, @sea, @leg) and @round.examined.is_empty()
+  }
 
   haul = @haul() else return
   next = @next_leg() else return
   @earlier_hauls.push(haul)
   @leg = next
-  @round = Round(atlas.invent(@number, next))
+  @round = round_for(@number, @sea, next)
   @seconds_studied = 0
 }

@@ -49,3 +49,28 @@ test "away from home, the neighbor gains on a slow rival, and starts afresh at e
   voyage.play_round(2)
   expect voyage.total(:taro) >= 4
 }
+
+test "the open sea's plumb line serves one reef, whichever it's first lowered at" {
+  first = each(0..4)
+  var voyage = Voyage(7, each(Rival.neighbor, Rival.friend), sea: :open)
+  for place, leg in Leg.all {
+    expect voyage.round.reef == open_sea.invent(7, leg) and not voyage.round.has_line
+    expect voyage.can_lower_line() == (place <= first)
+    if place >= first { voyage.lower_line() }
+    voyage.launch()
+    voyage.lower_line()
+    expect voyage.round.has_line == (place == first)
+    voyage.play_round(0)
+    voyage.lower_line()
+    voyage.sail_on()
+  }
+}
+
+test "the calm sea has its line at every reef, and none to lower" {
+  var voyage = Voyage(7, :neighbor)
+  for _ in Leg.all {
+    expect voyage.round.has_line and not voyage.can_lower_line()
+    voyage.play_round(0)
+    voyage.sail_on()
+  }
+}
