@@ -1,5 +1,5 @@
-// Rufus, the rooster next door. He's told the answer and misses it on purpose, by less the longer
-// his rival has spent studying the wall.
+// Rufus, the rooster next door. On the calm sea he's told the answer and misses it on purpose, by
+// less the longer his rival has spent studying the wall.
 import ./calendar { NextYearNight }
 
 pub table Hunch | title: Str                | least_miss: Int | most_miss: Int {

@@ -4,6 +4,7 @@ import ./atlas { Leg }
 import ./calendar { NextYearNight, Night }
 import ./neighbor { Hunch }
 import ./open_sea
+import ./reading { Way }
 import ./reef { Reef }
 import ./round { Round }
 import ./rule { Rule }
@@ -54,6 +55,8 @@ pub type Voyage {
   }
   claim every method except [lower_line] { @line_lowered_at == old @line_lowered_at }
   claim every method except [sail_on, examine] { @round.examined == old @round.examined }
+  claim @seconds_studied >= 0
+  claim every method except [sail_on, pass_second] { @seconds_studied == old @seconds_studied }
   // Each part of a voyage is changed only by the methods whose job that is.
   claim every method {
     @number == old @number and @rival == old @rival and @sea == old @sea
@@ -114,6 +117,20 @@ table paddler_name(rival: Rival, side: Side) -> Str {
 // The home reef is for learning on, so there the neighbor never catches on.
 pub fn Voyage.hunch(self) -> Hunch {
   if @leg == :home { :lost } else { neighbor.hunch_after(@seconds_studied) }
+}
+
+// On the open sea he has no hunches. He reads the wall, on the first reef too.
+pub fn Voyage.way(self) -> Way {
+  claim result
+    == if @line_lowered_at == some(@leg) or @seconds_studied >= 40 {
+      Way.plumbing
+    } else if @seconds_studied >= 15 {
+      Way.halving
+    } else {
+      Way.copying
+    }
+
+  reading.way_after(@seconds_studied, @line_lowered_at == @leg)
 }
 
 // This reef's haul, once it has been landed.
@@ -274,15 +291,31 @@ pub fn Voyage.pass_second(edit self) {
   claim @round.canoes.at(:mango) == old @round.canoes.at(:mango)
   claim if @rival == :friend { @round.canoes == old @round.canoes }
 
-  // He misses by as much as his hunch says, so a bluff doesn't give the night away.
-  claim if @round.canoes != old @round.canoes {
+  // Only the seconds before the launch count as study.
+  claim @seconds_studied
+    == old @seconds_studied + (if old @round.stage == :studying { 1 } else { 0 })
+
+  // On the open sea he parks where the seen risings lead him, or a night later if that's taken.
+  // Following the line leads him to the very night, and copying never comes within one.
+  claim if @sea == :open and @round.canoes != old @round.canoes {
+    wanted = reading.favorite(@round.reef.evidence(), @way())
+    berth = if @round.canoes.at(:mango) == some(wanted) { wanted + 1 } else { wanted }
+    @round.canoes.at(:taro) == some(berth)
+      and (@way() != :plumbing or wanted == @round.reef.next_rising())
+      and (@way() != :copying or (wanted - @round.reef.next_rising()).abs() >= 2)
+  }
+
+  // On the calm sea he misses by as much as his hunch says, so a bluff doesn't give the night away.
+  claim if @sea == :calm and @round.canoes != old @round.canoes {
     @round.canoes.at(:taro) is some(berth)
       and @hunch().least_miss <= (berth - @round.reef.next_rising()).abs() <= @hunch().most_miss + 1
   }
 
   // Whatever the hunches' table says, he leaves the very night free unless he's sure, and anyone
   // within a week beats him at home, or when he's bluffing.
-  claim if @round.canoes != old @round.canoes and @round.canoes.at(:taro) is some(berth) {
+  claim if @sea == :calm
+      and @round.canoes != old @round.canoes
+      and @round.canoes.at(:taro) is some(berth) {
     miss = (berth - @round.reef.next_rising()).abs()
     (miss > 0 or @hunch() == :sure) and if @leg == :home or @hunch() == :lost { miss > 7 }
   }
@@ -302,6 +335,10 @@ pub fn Voyage.pass_second(edit self) {
 fn Voyage.study(edit self) { @seconds_studied += 1 }
 
 fn Voyage.neighbors_choice(self) -> NextYearNight {
+  if @sea == :open {
+    return reading.choose(@round.reef.evidence(), @way(), @round.canoes.at(:mango))
+  }
+
   // The first streams of the voyage's number invent its reefs.
   var rng = random.stream(@number, Leg.all.size + Int(@leg))
   neighbor.choose(
@@ -326,7 +363,9 @@ pub fn Voyage.sail_on(edit self) {
 
   // The number and the sea decide the reefs, so a link gives the same ones however they're played.
   claim if @leg != old @leg {
-    @round.reef == reef_for(@number, @sea, @leg) and @round.examined.is_empty()
+    @round.reef == reef_for(@number, @sea, @leg)
+      and @round.examined.is_empty()
+      and @seconds_studied == 0
   }
 
   haul = @haul() else return
