@@ -150,7 +150,7 @@ view Landed(haul: Haul) {
   </p>
   <footer>
     if game.current.next_leg() is some(next) {
-      <button class="primary" on.click={game.sail_on()}>"Sail on to {next.title}"</button>
+      <button class="primary" on.click={game.sail_on()}>"Sail on to {game.current.title(next)}"</button>
     } else {
       <button class="primary" on.click={@shows_tally = true}>"See the final tally"</button>
     }

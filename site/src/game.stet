@@ -2,9 +2,9 @@
 import router
 import ./calendar { NextYearNight }
 import ./scoring { Side }
-import ./voyage { Rival, Voyage }
+import ./voyage { Rival, Sea, Voyage }
 
-pub var current = Voyage(linked_number() else random_number(), :neighbor)
+pub var current = Voyage(linked_number() else random_number(), :neighbor, sea: linked_sea())
 
 // The clock stops while a dialog covers the wall, or the tab is hidden.
 var is_paused = false
@@ -12,12 +12,17 @@ var is_hidden = false
 
 pub live round = @current.round
 pub live reef = @round.reef
+pub live sea = @current.sea
 pub live leg = @current.leg
 pub live stage = @round.stage
 pub live is_racing = @stage is :racing(_)
 pub live has_begun = @leg != :home or @stage != :studying
 
 fn linked_number() -> Int? { (try router.query("voyage")).to_int() }
+
+fn linked_sea() -> Sea {
+  if router.query("sea") == "open" { :open } else { :calm }
+}
 
 fn random_number() -> Int { Random.below(1_000_000) }
 
@@ -41,8 +46,9 @@ pub fn drop_anchors() { @current.drop_anchors() }
 pub fn sail_on() { @current.sail_on() }
 
 // Reefs that haven't been raced on are kept, since they may have come from a link.
-pub fn start_over(rival: Rival) {
-  @current = Voyage(if @has_begun { random_number() } else { @current.number }, rival)
+pub fn start_over(rival: Rival, next_sea: Sea) {
+  @current =
+    Voyage(if @has_begun { random_number() } else { @current.number }, rival, sea: next_sea)
 }
 
 pub fn set_paused(should_pause: Bool) { @is_paused = should_pause }
@@ -58,7 +64,9 @@ task watch_the_tab {
 
 task count_seconds {
   run while @stage == :studying or @is_racing
-  restart on @is_racing
+
+  // A new voyage doesn't inherit part of a second of study.
+  restart on @is_racing, @sea, @current.rival, @current.number
 
   loop {
     await let_clock_run(1s)

@@ -5,6 +5,8 @@ import ./game
 import ./keys { anchor_key }
 
 pub view Help(on.close) {
+  live number = game.current.number
+
   <dialog.Dialog class="help" aria-label="How to play" on.close={on.close()}>
     <h2 tabindex="-1" autofocus>"How to catch the palolo"</h2>
     <p>
@@ -43,7 +45,12 @@ pub view Help(on.close) {
     </p>
     <p>
       "To give someone else these same reefs, send them the link to "
-      <a href="?voyage={game.current.number}" target="_blank">"voyage {game.current.number}"</a> "."
+      if game.sea == :open {
+        <a href="?voyage={@number}&sea=open" target="_blank">"voyage {@number} on the open sea"</a>
+      } else {
+        <a href="?voyage={@number}" target="_blank">"voyage {@number}"</a>
+      }
+      "."
     </p>
     <footer><button class="primary" on.click={on.close()}>"To the reef"</button></footer>
   </dialog.Dialog>

@@ -6,8 +6,12 @@ pub const home_risings = [276, 660, 1015, 1369]
 
 pub data DrawnTile { x: F64, y: F64, lightness: F64 }
 
-pub fn open_voyage(voyage: Int = 7) -> BrowserTab {
-  tab = open_tab("/?voyage={voyage}")
+pub fn open_voyage(voyage: Int = 7) -> BrowserTab { open_link("/?voyage={voyage}") }
+
+pub fn open_the_open_sea() -> BrowserTab { open_link("/?voyage=7&sea=open") }
+
+pub fn open_link(link: Str) -> BrowserTab {
+  tab = open_tab(link)
   tab.set_frame_rate(4)
   wait(500ms)
   tab
@@ -76,6 +80,16 @@ pub fn race_to(tab: BrowserTab, night: Int) {
   wait(4500ms)
   tab.click("Drop anchors")
   wait_for_catch(tab)
+}
+
+// Gets a reef over with, against Rufus or a friend, and presses the sign's button after the catch.
+pub fn skip_reef(tab: BrowserTab) {
+  tab.click("Launch the canoes")
+  wait(20s)
+  wait_for_catch(tab)
+  wait(1s)
+  tab.click(css(".coach button"))
+  wait(2s)
 }
 
 pub fn wait_for_catch(tab: BrowserTab) {

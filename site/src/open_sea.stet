@@ -8,6 +8,13 @@ import ./reef { Reef }
 import ./rule { Rule }
 import ./fold
 
+pub table title(leg: Leg) -> Str {
+  :home   => "Bare Passage"
+  :second => "Squall Reach"
+  :third  => "Jellyfish Sound"
+  :last   => "Grey Atoll"
+}
+
 // Under each of these, three risings are often enough, whichever is hidden. None is a moon of the
 // calm sea. A link picks its moons by their places here, so adding or moving one changes old links.
 const months: List<LunarMonth> = [26_430, 27_330, 28_530, 30_970, 31_570, 32_730, 33_630, 34_530]

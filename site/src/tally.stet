@@ -15,7 +15,7 @@ pub Line is fields.Fields
 
 fn line_for(haul: Haul) -> Line {
   Line {
-    reef: haul.leg.title,
+    reef: game.current.title(haul.leg),
     rising: date(haul.rising),
     mango: outcome(haul, :mango),
     taro: outcome(haul, :taro),
@@ -48,7 +48,10 @@ pub view Tally(on.close) {
     <data_table.Table table={@table} label="Buckets at each reef" cards={false}/>
     <footer>
       <button on.click={on.close()}>"Back to the wall"</button>
-      <button class="primary" on.click={game.start_over(game.current.rival)}>"Sail again"</button>
+      <button on.click={game.start_over(game.current.rival, game.sea.other())}>
+        {wording.sail(game.sea.other())}
+      </button>
+      <button class="primary" on.click={game.start_over(game.current.rival, game.sea)}>"Sail again"</button>
     </footer>
   </dialog.Dialog>
 }

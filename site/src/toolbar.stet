@@ -4,10 +4,12 @@ import widgets/dialog
 import ./game
 import ./help { Help }
 import ./sound
-import ./voyage { Rival }
+import ./voyage { Rival, Sea }
+import ./wording
 
 pub view Toolbar() {
   var shows_help = false
+  live other_sea = game.sea.other()
 
   fn show_help(should_show: Bool) {
     @shows_help = should_show
@@ -16,14 +18,23 @@ pub view Toolbar() {
 
   <nav aria-label="Game">
     if game.current.rival == :neighbor {
-      <button aria-label="Play a friend" on.click={challenge(:friend)}>
+      <button aria-label="Play a friend" on.click={start_over(:friend, game.sea)}>
         <Icon name={icons.users}/><span>"Play a friend"</span>
       </button>
     } else {
-      <button aria-label="Play Rufus" on.click={challenge(:neighbor)}>
+      <button aria-label="Play Rufus" on.click={start_over(:neighbor, game.sea)}>
         <Icon name={icons.bird}/><span>"Play Rufus"</span>
       </button>
     }
+    <button
+      class="sea"
+      aria-label={wording.sail(@other_sea)}
+      title={wording.sail(@other_sea)}
+      on.click={start_over(game.current.rival, @other_sea)}
+    >
+      <Icon name={if @other_sea == :open { icons.waves_horizontal } else { icons.tree_palm }}/>
+      <span>{wording.sail(@other_sea)}</span>
+    </button>
     <button class="icon" aria-label="Mute" aria-pressed={sound.is_muted} on.click={sound.toggle()}>
       <Icon name={if sound.is_muted { icons.volume_x } else { icons.volume_2 }}/>
     </button>
@@ -33,7 +44,7 @@ pub view Toolbar() {
   <dialog.ConfirmDialog/>
 }
 
-action challenge(rival: Rival) {
+action start_over(rival: Rival, sea: Sea) {
   skip if running
 
   if game.has_begun {
@@ -48,5 +59,5 @@ action challenge(rival: Rival) {
     if not is_sure { return }
   }
 
-  game.start_over(rival)
+  game.start_over(rival, sea)
 }

@@ -114,6 +114,10 @@ table paddler_name(rival: Rival, side: Side) -> Str {
   :friend   | :taro  => "Taro"
 }
 
+pub fn Voyage.title(self, leg: Leg) -> Text {
+  if @sea == :calm { leg.title } else { open_sea.title(leg) }
+}
+
 // The home reef is for learning on, so there the neighbor never catches on.
 pub fn Voyage.hunch(self) -> Hunch {
   if @leg == :home { :lost } else { neighbor.hunch_after(@seconds_studied) }

@@ -2,7 +2,7 @@
 import ./calendar { day_name }
 import ./rule { Rule }
 import ./scoring { Side }
-import ./voyage { Haul, Voyage }
+import ./voyage { Haul, Sea, Voyage }
 
 pub fn verdict(voyage: Voyage, haul: Haul) -> Text {
   match Side.all.filter(side => haul.buckets(side) > 0) {
@@ -40,3 +40,6 @@ pub fn miss(haul: Haul, side: Side) -> Text {
 pub fn secret(rule: Rule) -> Text {
   "Here they rise on the first night from {day_name(rule.opening)} onward when the moon is {rule.age} nights old."
 }
+
+// The label of a button that changes to this sea.
+pub fn sail(sea: Sea) -> Text { "Sail the {sea.name} sea" }
