@@ -78,3 +78,8 @@ aside { display: flex; flex-direction: column; gap: 0.8rem; padding-top: 0.3rem;
 @media (max-width: 860px) and (pointer: coarse) {
   .workshop { height: max(21.5rem, 100svh - 23.1rem); }
 }
+
+/* So they are on the open sea, where their labels take two lines, under as many as four of text. */
+@media (max-width: 860px) {
+  .workshop.open-sea { height: max(21.5rem, 100svh - 24.5rem); }
+}

@@ -35,7 +35,7 @@ view Page() {
       <Toolbar/>
     </header>
     <div class="shore">
-      <section class="workshop">
+      <section class="workshop" class.open-sea={game.sea == :open}>
         <header>
           <h2>"{game.current.title(game.leg)} " <small>"Reef {Int(game.leg) + 1} of {Leg.all.size}"</small></h2>
           <FoldButtons/>

@@ -30,6 +30,8 @@ footer > button.anchor {
   font-size: 0.85rem;
   font-weight: 600;
 }
+.crowded > button { flex: 1; align-self: stretch; min-height: 2.7rem; height: auto; padding: 0 0.4rem; font-size: 0.82rem; line-height: 1.15; white-space: normal; }
+.crowded > small { width: 5.4em; line-height: 1.15; }
 .anchor:disabled { opacity: 0.6; }
 strong, .letters { white-space: nowrap; }
 .turn { padding: 0.05em 0.5em; border-radius: 1em; background: var(--paint); }

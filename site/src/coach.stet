@@ -31,12 +31,21 @@ view Studying() {
     Window.focus("wall")
   }
 
+  // The button is about to be disabled, which would leave nothing with the focus.
+  fn lower_line() {
+    game.lower_line()
+    folding.fold_to_the_month()
+    Window.focus("wall")
+  }
+
   if folding.is_lined_up {
     <h3>"They line up!"</h3>
     <p>
       "Each row is now one moon. " <Season/>
       " Follow the plumb line down to the one blank tile that fits."
     </p>
+  } else if game.sea == :open {
+    <Hazards/>
   } else if game.leg != :home {
     <h3>"A stranger moon"</h3>
     <p>
@@ -51,10 +60,48 @@ view Studying() {
       <strong>"drag the wall's brass edge"</strong> " until the four risings stand in a column."
     </p>
   }
-  <footer>
+  <footer class.crowded={game.sea == :open}>
     <button class.primary={folding.is_lined_up} on.click={launch()}>"Launch the canoes"</button>
+    if game.sea == :open {
+      <button disabled={not game.current.can_lower_line()} on.click={lower_line()}>
+        "Lower the plumb line"
+      </button>
+    }
     <small>"{game.leg.seconds} seconds to park"</small>
   </footer>
+}
+
+view Hazards() {
+  match game.leg {
+    :home => {
+      <h3>"No hazard, and no hints"</h3>
+      <p>
+        <strong>"Drag the edge"</strong> " until the risings stand in a column. Without the "
+        "voyage's one plumb line, nothing will say when they do."
+      </p>
+    }
+    :second => {
+      <h3>"Storms"</h3>
+      <p>
+        "Grey tiles are storms, when there was only rain to see. One of them hides a rising, but "
+        "the three that were seen are enough."
+      </p>
+    }
+    :third => {
+      <h3>"Jellyfish"</h3>
+      <p>
+        "Four of these marks are only jellyfish, which line up at a wrong width. "
+        <strong>"Point at a mark"</strong> " to see which it is in the lagoon."
+      </p>
+    }
+    :last => {
+      <h3>"Storms, jellyfish and haze"</h3>
+      <p>
+        "A grey storm hides one rising. Four marks are jellyfish, so point at each. Haze hides the "
+        "tiles' moons, but not the lagoon's."
+      </p>
+    }
+  }
 }
 
 view Racing() {
@@ -132,12 +179,12 @@ view AnchorButton(side: Side) {
 }
 
 view Season() {
-  live season = game.reef.evidence().season()
+  season = game.round.evidence()?.season() else return
 
   "Past risings fell between "
-  <strong>{day_name(@season.least)}</strong>
+  <strong>{day_name(season.least)}</strong>
   " and "
-  <strong>{day_name(@season.most)}</strong>
+  <strong>{day_name(season.most)}</strong>
   "."
 }
 
@@ -150,7 +197,9 @@ view Landed(haul: Haul) {
   </p>
   <footer>
     if game.current.next_leg() is some(next) {
-      <button class="primary" on.click={game.sail_on()}>"Sail on to {game.current.title(next)}"</button>
+      <button class="primary" on.click={game.sail_on()}>
+        "Sail on to {game.current.title(next)}"
+      </button>
     } else {
       <button class="primary" on.click={@shows_tally = true}>"See the final tally"</button>
     }

@@ -1,8 +1,8 @@
 import test_tabs { BrowserTab, css, open_blank_tab, role, wait }
-import ./calendar { day_name }
 import ./helpers {
   berths, click_night, drag_edge, drawn_tiles, open_voyage, point_at_night, point_at_sail,
-  race_a_friend, race_a_friend_at_the_month, race_to, tile_under, wait_for_catch,
+  race_a_friend, race_a_friend_at_the_month, race_to, spot_under_the_line, tile_under,
+  wait_for_catch,
 }
 
 with test_tabs
@@ -33,24 +33,13 @@ test "doing just what the sign says wins five buckets" {
   ]
 }
 
-// Folds until the plumb line drops, and returns where it meets the one blank tile that's within the
-// sign's dates. This knows only what's on the page.
+// Folds until the plumb line drops, and returns where it points.
 fn follow_the_sign(tab: BrowserTab) -> (F64, F64) {
   for _ in 0..36 {
     if tab.count(css(".plumb")) == 0 { tab.click("Shorter rows") }
   }
 
-  days = List.filled_by(365, day => day_name(day))
-  [earliest, latest] = tab.texts(css(".coach strong")).filter_map(date => days.find(date))
-    else panic("the sign gives two dates")
-  bob = tab.bounding_box(css(".bob"))
-  line = bob.x + bob.width / 2.0 - tab.bounding_box(css("#wall")).x
-  tiles = drawn_tiles(tab)
-  half_tile = (tiles[1].x - tiles[0].x) / 2.0
-  under_line =
-    tiles[1460 + earliest..=1460 + latest].filter(tile => tile.x.is_near(line, half_tile))
-  expect under_line.size == 1
-  (line, under_line[0].y)
+  spot_under_the_line(tab)
 }
 
 test "the sign's advice wins on every reef of a voyage, by mouse or by a finger on a phone" {

@@ -20,7 +20,15 @@ var grabbed_at: Fold = fold.widest
 var size = (900.0, 520.0)
 
 pub live layout = Layout { fold: @shown, width: @size.0, height: @size.1 }
-pub live is_lined_up = @chosen == game.reef.month() and @shown == @chosen
+
+// Where the plumb line hangs, if it does. Without it, nothing says that the risings have lined up.
+pub live plumb_line: Int? = if @chosen == game.reef.month() and @shown == @chosen {
+  game.round.evidence()?.plumb_line()
+} else {
+  none
+}
+
+pub live is_lined_up = @plumb_line is not none
 
 pub fn grab() { @grabbed_at = @chosen }
 
@@ -31,6 +39,8 @@ pub fn widen() { pull_to(@chosen + fold.step) }
 
 pub fn narrow() { pull_to(@chosen - fold.step) }
 
+pub fn fold_to_the_month() { pull_to(game.reef.month()) }
+
 fn pull_to(wanted: Int) {
   @chosen = fold.settle(wanted, game.reef.month())
   if Window.matches_media("(prefers-reduced-motion: reduce)") { @shown = @chosen }
@@ -40,6 +50,12 @@ task scramble {
   restart on game.reef
 
   pull_to(atlas.opening_fold(game.reef))
+}
+
+task show_the_line {
+  run while game.sea == :open and game.stage == :landed
+
+  fold_to_the_month()
 }
 
 task glide {

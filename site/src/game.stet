@@ -16,7 +16,9 @@ pub live sea = @current.sea
 pub live leg = @current.leg
 pub live stage = @round.stage
 pub live is_racing = @stage is :racing(_)
-pub live has_begun = @leg != :home or @stage != :studying
+
+// Lowering the plumb line counts, or changing rivals would give it back for the same reefs.
+pub live has_begun = @leg != :home or @stage != :studying or @current.line_lowered_at is not none
 
 fn linked_number() -> Int? { (try router.query("voyage")).to_int() }
 
@@ -25,6 +27,8 @@ fn linked_sea() -> Sea {
 }
 
 fn random_number() -> Int { Random.below(1_000_000) }
+
+pub fn lower_line() { @current.lower_line() }
 
 pub fn launch() { @current.launch() }
 

@@ -1,5 +1,6 @@
 // What the page tests share. Most play voyage 7, and they read the wall back from its drawing.
 import test_tabs { BrowserTab, becomes_true, css, open_tab, wait }
+import ./calendar { day_name }
 import ./scoring { Side }
 
 pub const home_risings = [276, 660, 1015, 1369]
@@ -92,8 +93,31 @@ pub fn skip_reef(tab: BrowserTab) {
   wait(2s)
 }
 
+// Opens voyage 7 on the open sea, and sails past this many reefs.
+pub fn sail_past(reefs: Int) -> BrowserTab {
+  tab = open_the_open_sea()
+  for _ in 0..reefs { skip_reef(tab) }
+  tab
+}
+
 pub fn wait_for_catch(tab: BrowserTab) {
   expect becomes_true(40s, () => tab.count(css(".verdict")) == 1)
+}
+
+// Returns where the plumb line meets the one blank tile that's within the sign's dates. This knows
+// only what's on the page.
+pub fn spot_under_the_line(tab: BrowserTab) -> (F64, F64) {
+  days = List.filled_by(365, day => day_name(day))
+  [earliest, latest] = tab.texts(css(".coach strong")).filter_map(date => days.find(date))
+    else panic("the sign gives two dates")
+  bob = tab.bounding_box(css(".bob"))
+  line = bob.x + bob.width / 2.0 - tab.bounding_box(css("#wall")).x
+  tiles = drawn_tiles(tab)
+  half_tile = (tiles[1].x - tiles[0].x) / 2.0
+  under_line =
+    tiles[1460 + earliest..=1460 + latest].filter(tile => tile.x.is_near(line, half_tile))
+  expect under_line.size == 1
+  (line, under_line[0].y)
 }
 
 // The middle of each tile that's drawn, in reading order.

@@ -9,10 +9,10 @@ import ./shapes
 import ./steering
 
 // The line stops short of next year, since following it down is the player's job.
-pub view PlumbLine() {
+pub view PlumbLine(offset: Int) {
   live length = folding.layout.past_height()
 
-  <g class="plumb" transform="translate({folding.layout.x_of(game.reef.evidence().plumb_line())} 0)">
+  <g class="plumb" transform="translate({folding.layout.x_of(offset)} 0)">
     <path class="glow" d="M0 0V{@length}"/>
     <path class="cord" d="M0 0V{@length}"/>
     <path class="bob" d="M0 {@length + bob_depth}l{bob_width / 2.0} -16L0 {@length - 3.0}l{-bob_width / 2.0} 7z"/>

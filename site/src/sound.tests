@@ -1,5 +1,5 @@
 import test_tabs { css, wait }
-import ./helpers { click_night, open_voyage, point_at_night, race_to }
+import ./helpers { click_night, drag_edge, open_the_open_sea, open_voyage, point_at_night, race_to }
 
 with test_tabs, Speaker = FakeSpeaker {}
 
@@ -30,6 +30,17 @@ test "a past rising bubbles, but next year's sounds just like the night beside i
   tab.click("Launch the canoes")
   expect listen(() => click_night(tab, 1752)) == [175.0]
   expect listen(() => click_night(tab, 1753)) == [175.0]
+}
+
+test "on the open sea, the month chimes only with the plumb line" {
+  set_time_limit(120s)
+  tab = open_the_open_sea()
+  click_night(tab, 0)
+  width = helpers.number(tab.texts(css(".row-length"))[0].cut(' ').0)
+  expect not listen(() => drag_edge(tab, 31.0 - width)).has(523.25)
+  tab.pointer_up()
+  expect tab.is_visible("31.0 nights a row")
+  expect listen(() => tab.click("Lower the plumb line")).has(523.25)
 }
 
 test "a muted page plays nothing, from the first fold to the catch" {

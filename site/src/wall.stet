@@ -35,7 +35,7 @@ pub view Wall() {
       on.keydown.up.prevent={steering.scrub(:up)}
       on.keydown.down.prevent={steering.scrub(:down)}
     >
-      if folding.is_lined_up { <PlumbLine/> }
+      if folding.plumb_line is some(offset) { <PlumbLine offset={offset}/> }
       <g>
         for night in game.reef.past_risings() { <Rising night={night}/> }
         if game.stage == :landed { <Rising night={game.round.today}/> }
@@ -76,8 +76,6 @@ view Tiles() {
 }
 
 view Labels() {
-  live line: Int? = if folding.is_lined_up { game.reef.evidence().plumb_line() } else { none }
-
   for year in 0..=past_years {
     y = folding.layout.depth(year * year_length + year_length / 2)
     <text class="year" transform="translate(9 {y}) rotate(-90)">
@@ -89,7 +87,7 @@ view Labels() {
     night = first_blank + month.first_day
     if night <= game.round.today { continue }
     tile = folding.layout.tile(night)
-    x = folding.layout.name_x(night, @line)
+    x = folding.layout.name_x(night, folding.plumb_line)
     <text class="month" x={x} y={tile.middle().1}>{month.title.first_bytes(3)}</text>
   }
 }
