@@ -11,4 +11,7 @@ nav button:hover { background: #2a3a7c; }
 @media (max-width: 860px) {
   nav { top: 0.5rem; right: 0.5rem; flex-wrap: wrap; justify-content: end; width: 8rem; gap: 0.3rem; }
   nav button { min-height: 2rem; height: 2rem; font-size: 0.78rem; }
+
+  /* Three of these share a row, on a touch screen too. */
+  nav .icon, nav .sea { width: 2.4rem; min-width: 0; padding: 0; aspect-ratio: auto; }
 }

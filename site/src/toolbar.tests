@@ -1,4 +1,4 @@
-import test_tabs { BrowserTab, css, role, wait }
+import test_tabs { BrowserTab, css, open_blank_tab, role, wait }
 import ./helpers {
   attribute, expect_a_tidy_dialog, open_link, open_the_open_sea, open_voyage, race_to, skip_reef,
 }
@@ -62,7 +62,9 @@ test "the tally names the open sea's reefs, and sails again there or on the calm
 
 test "the toolbar keeps clear of the title and the moon, at any width" {
   set_time_limit(120s)
-  tab = open_the_open_sea()
+  tab = open_blank_tab()
+  if each(false, true) { tab.add_touch_screen() }
+  tab.visit("/?voyage=7&sea=open")
   for width in [320, 360, 861, 1061, 1280] {
     tab.resize(width, 800)
     (title, moon) = (tab.bounding_box(css("h1")), tab.bounding_box(css(".moon .unlit")))
