@@ -41,6 +41,7 @@ fn whereabouts(side: Side) -> Text {
   if game.stage != :studying { return "on the beach" }
   match (game.current.rival, side) {
     (:neighbor, :mango) => "on the beach"
+    (:neighbor, :taro) if game.sea == :open => game.current.way().title
     (:neighbor, :taro) => game.current.hunch().title
     (:friend, :mango) => "paddles with W A S D"
     (:friend, :taro) => "paddles with the arrows"

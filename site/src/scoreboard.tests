@@ -1,5 +1,7 @@
 import test_tabs { css, wait }
-import ./helpers { click_night, drawn_tiles, open_voyage, race_to, tile_under, wait_for_catch }
+import ./helpers {
+  click_night, drawn_tiles, open_the_open_sea, open_voyage, race_to, tile_under, wait_for_catch,
+}
 
 with test_tabs
 
@@ -28,4 +30,42 @@ test "Rufus's tile can't be shared, and he mocks whoever is left on the beach" {
   expect tab.texts(css(".side-mango .whereabouts")) == ["on the beach"]
   expect tab.texts(css(".total")) == ["0 buckets", "1 bucket"]
   expect tab.is_visible("The canoe goes in the water, neighbor.")
+}
+
+// Bare Passage rose on 7, 14 and 21 April, and then on 27 March. It will rise on 3 April.
+test "on the open sea, Rufus says how he's reading the wall, and parks and gloats to match" {
+  set_time_limit(240s)
+  (study, status, word, berth) = each(
+    (14s, "is copying the last date", "ast time", "27 March"),
+    (15s, "is going halfway", "alfway", "8 April"),
+    (39s, "is going halfway", "alfway", "8 April"),
+    (40s, "is following the line", "the line", "3 April"),
+  )
+  tab = open_the_open_sea()
+  wait(study)
+  expect tab.is_visible(status) and tab.has_text(css(".remark"), word)
+  tab.click("Launch the canoes")
+  wait(4500ms)
+  expect tab.is_visible("parked on {berth}") and tab.has_text(css(".remark"), word)
+}
+
+test "lowering the line shows it to Rufus too" {
+  set_time_limit(120s)
+  tab = open_the_open_sea()
+  tab.click("Lower the plumb line")
+  expect tab.is_visible("is following the line")
+  race_to(tab, 1551)
+  expect tab.texts(css(".whereabouts")) == ["1 night early", "spot on"]
+  expect tab.is_visible("Straight down the line, and straight into my buckets.")
+}
+
+test "time spent on the calm sea isn't study of the open one" {
+  set_time_limit(120s)
+  tab = open_voyage()
+  wait(20_400ms)
+  tab.click("Sail the open sea")
+  wait(14_900ms)
+  expect tab.is_visible("is copying the last date")
+  wait(200ms)
+  expect tab.is_visible("is going halfway")
 }
