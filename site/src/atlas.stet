@@ -120,7 +120,8 @@ fn random_moon(month: LunarMonth, edit rng: Rng) -> Moon {
   Moon { month, head_start: rng.below(month) }
 }
 
-// The wall starts at a width where no two risings stand near each other.
+// The wall starts at a width where no two marks stand near each other. It goes by the marks alone,
+// so it says nothing of a hidden rising, or of which are glows.
 pub fn opening_fold(reef: Reef) -> Fold {
   // No reef starts out solved.
   claim fold.settle(result, reef.month()) == result and result >= reef.month() + 2 * slivers
@@ -130,9 +131,9 @@ pub fn opening_fold(reef: Reef) -> Fold {
 }
 
 fn closest_pair(reef: Reef, width: Fold) -> Int {
-  [a, b, c, d] = reef.past_risings().map(night => offset_of(night, width)).sorted()
-    else panic("there are four past years")
-  min(b - a, min(c - b, d - c))
+  offsets = reef.marks().map(night => offset_of(night, width)).sorted()
+  gaps = List.filled_by(offsets.size - 1, i => offsets[i + 1] - offsets[i])
+  gaps.min() else panic("there are at least three marks")
 }
 
 pub proof fn each_leg_has_its_own_moon(voyage: Int, a: Leg, b: Leg) {

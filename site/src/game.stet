@@ -12,6 +12,7 @@ var is_hidden = false
 
 pub live round = @current.round
 pub live reef = @round.reef
+pub live marks = @round.marks()
 pub live sea = @current.sea
 pub live leg = @current.leg
 pub live stage = @round.stage

@@ -13,8 +13,8 @@ const seasons = 3
 const stamps = 24
 
 // A tile is paler under a brighter moon, and its hue drifts with the season. Next year's are bare
-// clay, in two tones that tell the months apart.
-pub type Glaze = fired(shade: Int, season: Int) | bare(is_odd_month: Bool)
+// clay, in two tones that tell the months apart. A storm's are all one grey.
+pub type Glaze = fired(shade: Int, season: Int) | bare(is_odd_month: Bool) | stormy
 
 // `nights` pairs each of a glaze's nights with its moon's stamp.
 pub data Batch { glaze: Glaze, nights: List<(Night, Int?)> }
@@ -30,6 +30,8 @@ pub fn batches(round: Round) -> List<Batch> {
       glaze = Glaze.fired(level(seen.light, shades), season_of(night))
       stamp = (level(seen.turn, 2 * stamps) + 1) / 2 % stamps
       found.get_or_insert(glaze, []).push((night, stamp))
+    } else if round.is_stormy(night) {
+      found.get_or_insert(:stormy, []).push((night, none))
     } else {
       found.get_or_insert(:bare(Int(month_of(day_of(night))) % 2 == 1), []).push((night, none))
     }
@@ -55,6 +57,7 @@ fn tint_of(glaze: Glaze, hue: Int) -> Tint {
     }
     :bare(true) => Tint { hue: 44, saturation: 100, lightness: 98 }
     :bare(false) => Tint { hue: 39, saturation: 62, lightness: 87 }
+    :stormy => Tint { hue: 0, saturation: 0, lightness: 46 }
   }
 }
 

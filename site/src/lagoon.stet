@@ -3,6 +3,7 @@
 import ./calendar { day_of, full_date }
 import ./game
 import ./paddlers { Outrigger }
+import ./rain { Rain, StormClouds }
 import ./scenery { Islands, horizon }
 import ./scoring { Side }
 import ./scrubbing
@@ -20,7 +21,10 @@ pub view Lagoon() {
     <rect x="-3000" y="-100" width="6000" height={horizon + 100.0} fill="url(#sky)"/>
     <Stars/>
     <circle cy={moon_y} r="330" fill="url(#halo)" opacity={@light}/>
-    if scrubbing.sighting is some(seen) { <Moon turn={seen.turn}/> } else { <Cloud/> }
+    match scrubbing.sighting {
+      some(seen) => <Moon turn={seen.turn}/>
+      none => if scrubbing.is_stormy { <StormClouds/> } else { <Cloud/> }
+    }
     <rect x="-3000" y={horizon} width="6000" height="220" fill="url(#sea)"/>
     <Ripples light={@light}/>
     <Islands/>
@@ -28,6 +32,7 @@ pub view Lagoon() {
     for side in Side.all {
       if game.is_racing or game.round.canoes.at(side) is not none { <Outrigger side={side}/> }
     }
+    if scrubbing.is_stormy { <Rain/> }
   </svg>
   <p class="caption" class.risen={scrubbing.has_risen}>
     <strong>{full_date(scrubbing.night)}</strong>

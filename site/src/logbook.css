@@ -1,12 +1,13 @@
 h3 { padding: 0 0.4rem 0.15rem; font-size: 1rem; }
 
-button {
+button, .not-seen {
   display: grid;
   grid-template-columns: 3rem 1fr 6.2rem;
   align-items: center;
   gap: 0.4rem;
   width: 100%;
   min-height: 1.5rem;
+  margin: 0;
   padding: 0 0.4rem;
   border-radius: 0.3rem;
   color: var(--faded-ink);
@@ -33,3 +34,4 @@ button:hover, button[aria-pressed="true"] { background: var(--enamel); }
 }
 
 .date { color: var(--ink); font-weight: 700; text-align: right; }
+.not-seen em { text-align: right; }

@@ -13,8 +13,10 @@ var is_celebrating = false
 pub live night: Night = if game.stage == :sweeping { game.round.today } else { @picked }
 pub live sighting = game.round.sighting(@night)
 pub live has_risen = @sighting?.water == :palolo
+pub live is_stormy = game.round.is_stormy(@night)
 
 pub live description: Text = match @sighting {
+  none if @is_stormy => "A storm. There's only rain to see."
   none => "Still to come"
   some(seen) => {
     water = if seen.water == :palolo { "The palolo have risen!" } else { "Empty water." }
@@ -31,10 +33,10 @@ pub fn hover(wanted: Night) {
   if not (@is_celebrating and game.stage == :landed) { pick(wanted) }
 }
 
-fn first_rising() -> Night { game.reef.past_risings()[0] }
+fn first_mark() -> Night { game.reef.marks()[0] }
 
-// This is a little over a moon before the first rising.
-fn opening_night() -> Night { max(first_rising() - 36, 0) }
+// This is a little over a moon before the first mark.
+fn opening_night() -> Night { max(first_mark() - 36, 0) }
 
 task arrive {
   restart on game.reef
@@ -53,7 +55,7 @@ task celebrate {
 }
 
 task drift {
-  run while @is_drifting and @picked < first_rising()
+  run while @is_drifting and @picked < first_mark()
 
   loop {
     await sleep(110ms)

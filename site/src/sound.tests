@@ -1,5 +1,7 @@
 import test_tabs { css, wait }
-import ./helpers { click_night, drag_edge, open_the_open_sea, open_voyage, point_at_night, race_to }
+import ./helpers {
+  click_night, drag_edge, open_the_open_sea, open_voyage, point_at_night, race_to, sail_past,
+}
 
 with test_tabs, Speaker = FakeSpeaker {}
 
@@ -41,6 +43,14 @@ test "on the open sea, the month chimes only with the plumb line" {
   tab.pointer_up()
   expect tab.is_visible("31.0 nights a row")
   expect listen(() => tab.click("Lower the plumb line")).has(523.25)
+}
+
+test "a rising that a storm hides is as silent as the rest of the storm" {
+  set_time_limit(120s)
+  tab = sail_past(1)
+  click_night(tab, 0)
+  for night in [874, 875] { expect listen(() => point_at_night(tab, night)).is_empty() }
+  expect listen(() => point_at_night(tab, 495)).size == 8
 }
 
 test "a muted page plays nothing, from the first fold to the catch" {

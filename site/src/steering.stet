@@ -113,7 +113,7 @@ fn night_under(event: PointerEvent) -> Night? {
   // A late rising is within a fingertip of the first blank tiles, and mustn't keep canoes off them.
   if game.is_racing and touched is some(night) and night >= calendar.first_blank { return night }
 
-  for night in game.reef.past_risings() {
+  for night in game.marks {
     (x, y) = folding.layout.tile(night).middle()
     if event.touch and (x - event.x).hypot(y - event.y) < fingertip { return night }
   }

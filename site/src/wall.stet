@@ -37,8 +37,7 @@ pub view Wall() {
     >
       if folding.plumb_line is some(offset) { <PlumbLine offset={offset}/> }
       <g>
-        for night in game.reef.past_risings() { <Rising night={night}/> }
-        if game.stage == :landed { <Rising night={game.round.today}/> }
+        for night in game.marks { <Rising night={night}/> }
       </g>
       <Cursor/>
       for side in Side.all {
