@@ -12,6 +12,7 @@
   --moon: #fff5d6;
   --mint: #7df5c8;
   --coral: #ff6f61;
+  --jelly: #e9d2ff;
   --font-heading: "Iowan Old Style", Palatino, Georgia, "Liberation Serif", serif;
 }
 

@@ -1,6 +1,6 @@
 // The voyage that's being played, and the clocks that drive it.
 import router
-import ./calendar { NextYearNight }
+import ./calendar { NextYearNight, Night }
 import ./scoring { Side }
 import ./voyage { Rival, Sea, Voyage }
 
@@ -28,6 +28,8 @@ fn linked_sea() -> Sea {
 }
 
 fn random_number() -> Int { Random.below(1_000_000) }
+
+pub fn examine(night: Night) { @current.examine(night) }
 
 pub fn lower_line() { @current.lower_line() }
 

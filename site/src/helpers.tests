@@ -5,6 +5,8 @@ import ./scoring { Side }
 
 pub const home_risings = [276, 660, 1015, 1369]
 
+pub const any_mark = ":is(.glimmer, .jellyfish, .rising)"
+
 pub data DrawnTile { x: F64, y: F64, lightness: F64 }
 
 pub fn open_voyage(voyage: Int = 7) -> BrowserTab { open_link("/?voyage={voyage}") }
@@ -141,6 +143,13 @@ pub fn drawn_tiles(tab: BrowserTab) -> List<DrawnTile> {
 pub fn tile_under(tab: BrowserTab, tiles: [DrawnTile], selector: Str) -> Int? {
   (x, y) = position(tab, selector)
   tiles.find_where(tile => tile.x.is_near(x, 0.1) and tile.y.is_near(y, 0.1))
+}
+
+pub fn marked_nights(tab: BrowserTab) -> List<Int> {
+  tiles = drawn_tiles(tab)
+  List
+    .filled_by(tab.count(css(any_mark)), i => tile_under(tab, tiles, "{any_mark}:nth-child({i + 1})"))
+    .filter_map(night => night)
 }
 
 fn position(tab: BrowserTab, selector: Str) -> (F64, F64) {

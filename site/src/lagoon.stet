@@ -2,6 +2,7 @@
 // past both sides of its viewBox, so that it fills a window of any width.
 import ./calendar { day_of, full_date }
 import ./game
+import ./jellies { Jellies }
 import ./paddlers { Outrigger }
 import ./rain { Rain, StormClouds }
 import ./scenery { Islands, horizon }
@@ -29,6 +30,7 @@ pub view Lagoon() {
     <Ripples light={@light}/>
     <Islands/>
     if scrubbing.has_risen { <Swarm/> }
+    if scrubbing.has_jellyfish { <Jellies/> }
     for side in Side.all {
       if game.is_racing or game.round.canoes.at(side) is not none { <Outrigger side={side}/> }
     }

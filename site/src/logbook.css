@@ -35,3 +35,4 @@ button:hover, button[aria-pressed="true"] { background: var(--enamel); }
 
 .date { color: var(--ink); font-weight: 700; text-align: right; }
 .not-seen em { text-align: right; }
+.hint { margin: 0; padding: 0.15rem 0.4rem; color: var(--faded-ink); font-size: 0.82rem; }

@@ -17,6 +17,9 @@ pub view Logbook() {
         :unlisted => {}
       }
     }
+    if game.marks.any(night => game.round.sighting(night)?.water == :glimmer) {
+      <p class="hint">"A rising is listed once the lagoon has shown it."</p>
+    }
   </section>
 }
 

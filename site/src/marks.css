@@ -4,6 +4,16 @@
 .mint { stroke: var(--mint); }
 .coral { stroke: var(--coral); }
 
+.glimmer circle { fill: var(--night); fill-opacity: 0.7; stroke: #ffe680; stroke-width: 1.5; stroke-dasharray: 1 3; stroke-linecap: round; }
+.glimmer rect { fill: #ffe680; stroke: #fff; stroke-width: 1.2; }
+.glimmer text { fill: #fff; stroke: var(--night); stroke-width: 3; paint-order: stroke; font-size: 12px; font-weight: 700; text-anchor: middle; dominant-baseline: central; }
+
+.jellyfish rect { fill: #8ad4ff; stroke: #fff; stroke-width: 1.2; }
+.jellyfish path { fill: none; stroke-linecap: round; stroke-linejoin: round; }
+.jellyfish .shadow { stroke: var(--night); stroke-width: 3; }
+.jellyfish .arms { stroke: var(--jelly); stroke-width: 1.2; }
+.jellyfish .bell { fill: var(--jelly); stroke: var(--night); }
+
 .burst { scale: 0.85; transition: scale 0.35s cubic-bezier(0.3, 2, 0.5, 1); }
 .burst.erupting { scale: 1.45; animation: swirl 9s linear infinite; }
 

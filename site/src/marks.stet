@@ -2,7 +2,7 @@
 import ./calendar { Night }
 import ./folding
 import ./game
-import ./layout { bob_depth, bob_width }
+import ./layout { Area, bob_depth, bob_width }
 import ./scoring { Side }
 import ./scrubbing
 import ./shapes
@@ -15,11 +15,56 @@ pub view PlumbLine(offset: Int) {
   <g class="plumb" transform="translate({folding.layout.x_of(offset)} 0)">
     <path class="glow" d="M0 0V{@length}"/>
     <path class="cord" d="M0 0V{@length}"/>
-    <path class="bob" d="M0 {@length + bob_depth}l{bob_width / 2.0} -16L0 {@length - 3.0}l{-bob_width / 2.0} 7z"/>
+    <path
+      class="bob"
+      d="M0 {@length + bob_depth}l{bob_width / 2.0} -16L0 {@length - 3.0}l{-bob_width / 2.0} 7z"
+    />
   </g>
 }
 
-pub view Rising(night: Night) {
+pub view Mark(night: Night) {
+  match game.round.sighting(night)?.water {
+    some(:palolo) => <Rising night={night}/>
+    some(:jellyfish) => <Glow night={night}/>
+    else => <Glimmer night={night}/>
+  }
+}
+
+// This is drawn from its tile alone, so a rising's is just like a glow's.
+view Glimmer(night: Night) {
+  live tile = folding.layout.tile(night)
+
+  <g class="glimmer" transform="translate({@tile.middle().0} {@tile.middle().1})">
+    <circle r={@tile.width * 0.45 + 5.0}/>
+    <Plate tile={@tile}/>
+    <text>"?"</text>
+  </g>
+}
+
+view Glow(night: Night) {
+  live tile = folding.layout.tile(night)
+
+  <g class="jellyfish" transform="translate({@tile.middle().0} {@tile.middle().1})">
+    <Plate tile={@tile}/>
+    <g transform="scale({@tile.width / 40.0 + 0.75})">
+      <path class="shadow" d="M0 0{shapes.arms}"/>
+      <path class="arms" d="M0 0{shapes.arms}"/>
+      <path class="bell" d="M0 0{shapes.bell}"/>
+    </g>
+  </g>
+}
+
+view Plate(tile: Area) {
+  <rect
+    x={-tile.width / 2.0}
+    y={-tile.height / 2.0}
+    width={tile.width}
+    height={tile.height}
+    rx="2"
+  />
+}
+
+view Rising(night: Night) {
   live tile = folding.layout.tile(night)
   live reach = @tile.width * 0.35 + 6.0
 
@@ -33,13 +78,7 @@ pub view Rising(night: Night) {
         </g>
       }
     </g>
-    <rect
-      x={-@tile.width / 2.0}
-      y={-@tile.height / 2.0}
-      width={@tile.width}
-      height={@tile.height}
-      rx="2"
-    />
+    <Plate tile={@tile}/>
     <path class="mint" d="M{-@tile.width * 0.35} 0{shapes.squiggle(@tile.width * 0.7)}"/>
   </g>
 }

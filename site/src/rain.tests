@@ -1,6 +1,6 @@
 import test_tabs { BrowserTab, css, wait }
 import ./calendar { date }
-import ./helpers { attribute, drawn_tiles, point_at_night, race_to, sail_past, tile_under }
+import ./helpers { attribute, drawn_tiles, marked_nights, point_at_night, race_to, sail_past }
 
 with test_tabs
 
@@ -8,13 +8,6 @@ with test_tabs
 fn is_in_a_storm(night: Int) -> Bool { night is 63..=93 | 630..=670 | 842..=886 | 1159..=1198 }
 
 const grey = 46.0
-
-fn marked_nights(tab: BrowserTab) -> List<Int> {
-  tiles = drawn_tiles(tab)
-  List
-    .filled_by(tab.count(css(".rising")), i => tile_under(tab, tiles, ".rising:nth-child({i + 1})"))
-    .filter_map(night => night)
-}
 
 // What the page says, and how many things it draws, leaving out the date of the night that's shown.
 fn page_at(tab: BrowserTab, night: calendar.Night) -> (Text, Int) {

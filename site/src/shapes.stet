@@ -27,6 +27,10 @@ pub fn lit_moon(radius: F64, turn: F64) -> Text {
 pub const anchor =
   "a1.5 1.5 0 0 0 0 3a1.5 1.5 0 0 0 0 -3m0 3v11m-3 -8.5h6m-8.5 3.5q1 5 5.5 5t5.5 -5"
 
+// A jellyfish whose bell rests on the pen, 12 units across. Its arms trail 8 units below.
+pub const bell = "m-6 0c0 -9 12 -9 12 0z"
+pub const arms = "m-4 0q-2 2 0 4t0 4m4 -8q-2 2 0 4t0 4m4 -8q-2 2 0 4t0 4"
+
 // A worm that swims to the right, in four bends.
 pub fn squiggle(length: F64) -> Text {
   bend = short(length / 4.0)

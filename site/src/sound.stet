@@ -52,6 +52,12 @@ task bubble {
   play([7, 9, 12, 14, 16, 19, 21, 24], 0.035)
 }
 
+task glow {
+  run while scrubbing.has_jellyfish
+
+  play([-3, -8], 0.14)
+}
+
 task beat_the_drum {
   restart on game.stage
 

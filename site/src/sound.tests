@@ -53,6 +53,15 @@ test "a rising that a storm hides is as silent as the rest of the storm" {
   expect listen(() => point_at_night(tab, 495)).size == 8
 }
 
+test "jellyfish have a sound of their own, which waits until the lagoon shows them" {
+  set_time_limit(120s)
+  tab = sail_past(2)
+  expect listen(() => wait(10s)).is_empty()
+  click_night(tab, 0)
+  expect listen(() => point_at_night(tab, 261)).size == 2
+  expect listen(() => point_at_night(tab, 547)).size == 8
+}
+
 test "a muted page plays nothing, from the first fold to the catch" {
   set_time_limit(120s)
   tab = open_voyage()

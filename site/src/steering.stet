@@ -9,7 +9,7 @@ import ./towing { Contact }
 
 pub type Direction = left | right | up | down
 
-// A fingertip is much wider than a tile, so it finds a rising from this many pixels away.
+// A fingertip is much wider than a tile, so it finds a mark from this many pixels away.
 const fingertip = 12.0
 
 // A hand that means to keep still can stray by this many pixels.
@@ -61,14 +61,13 @@ fn canoe_under(event: PointerEvent) -> Side? {
 // A canoe on the beach has none.
 fn contact(event: PointerEvent, side: Side) -> Contact? {
   night = try game.round.canoes.at(side)
-  (x, y) = folding.layout.tile(night).middle()
 
   // A boat is curved and it rocks, so only the browser knows just what it covers.
   drawn = document.elements_from_point(event.client_x, event.client_y)
   Contact {
     is_on_tile: folding.layout.night_at(event.x, event.y) == night,
     is_on_boat: drawn.any(shape => shape.matches(".side-{side.name} .boat > *")),
-    distance: (x - event.x).hypot(y - event.y),
+    distance: distance_to(night, event),
   }
 }
 
@@ -113,12 +112,16 @@ fn night_under(event: PointerEvent) -> Night? {
   // A late rising is within a fingertip of the first blank tiles, and mustn't keep canoes off them.
   if game.is_racing and touched is some(night) and night >= calendar.first_blank { return night }
 
-  for night in game.marks {
-    (x, y) = folding.layout.tile(night).middle()
-    if event.touch and (x - event.x).hypot(y - event.y) < fingertip { return night }
-  }
+  if not event.touch { return touched }
 
-  touched
+  // Two marks may be within a fingertip of each other.
+  nearest = game.marks.min_by(night => distance_to(night, event).ordered_bits())
+  if nearest is some(night) and distance_to(night, event) < fingertip { night } else { touched }
+}
+
+fn distance_to(night: Night, event: PointerEvent) -> F64 {
+  (x, y) = folding.layout.tile(night).middle()
+  (x - event.x).hypot(y - event.y)
 }
 
 // During a race, the same keys paddle a canoe instead.

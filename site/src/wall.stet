@@ -5,7 +5,7 @@ import ./folding
 import ./game
 import ./glaze
 import ./layout { gutter }
-import ./marks { Canoe, Cursor, PlumbLine, Rising }
+import ./marks { Canoe, Cursor, Mark, PlumbLine }
 import ./scoring { Side }
 import ./scrubbing
 import ./steering
@@ -37,7 +37,7 @@ pub view Wall() {
     >
       if folding.plumb_line is some(offset) { <PlumbLine offset={offset}/> }
       <g>
-        for night in game.marks { <Rising night={night}/> }
+        for night in game.marks { <Mark night={night}/> }
       </g>
       <Cursor/>
       for side in Side.all {
