@@ -13,8 +13,9 @@ const seasons = 3
 const stamps = 24
 
 // A tile is paler under a brighter moon, and its hue drifts with the season. Next year's are bare
-// clay, in two tones that tell the months apart. A storm's are all one grey.
-pub type Glaze = fired(shade: Int, season: Int) | bare(is_odd_month: Bool) | stormy
+// clay, in two tones that tell the months apart. A storm's are all one grey. Haze hides the season
+// as well as the moon, since its hue changes in the middle of a month.
+pub type Glaze = fired(shade: Int, season: Int) | bare(is_odd_month: Bool) | stormy | hazy
 
 // `nights` pairs each of a glaze's nights with its moon's stamp.
 pub data Batch { glaze: Glaze, nights: List<(Night, Int?)> }
@@ -26,12 +27,14 @@ pub data Painting { coats: List<Coat> = [], moons: Text = "", glints: Text = "" 
 pub fn batches(round: Round) -> List<Batch> {
   var found = Map<Glaze, List<(Night, Int?)>>()
   for night in 0..night_count {
-    if round.sighting(night) is some(seen) {
+    if round.is_stormy(night) {
+      found.get_or_insert(:stormy, []).push((night, none))
+    } else if round.is_hazy(night) {
+      found.get_or_insert(:hazy, []).push((night, none))
+    } else if round.sighting(night) is some(seen) {
       glaze = Glaze.fired(level(seen.light, shades), season_of(night))
       stamp = (level(seen.turn, 2 * stamps) + 1) / 2 % stamps
       found.get_or_insert(glaze, []).push((night, stamp))
-    } else if round.is_stormy(night) {
-      found.get_or_insert(:stormy, []).push((night, none))
     } else {
       found.get_or_insert(:bare(Int(month_of(day_of(night))) % 2 == 1), []).push((night, none))
     }
@@ -58,6 +61,7 @@ fn tint_of(glaze: Glaze, hue: Int) -> Tint {
     :bare(true) => Tint { hue: 44, saturation: 100, lightness: 98 }
     :bare(false) => Tint { hue: 39, saturation: 62, lightness: 87 }
     :stormy => Tint { hue: 0, saturation: 0, lightness: 46 }
+    :hazy => Tint { hue: hue - 22, saturation: 38, lightness: 72 }
   }
 }
 

@@ -1,6 +1,7 @@
 import ./atlas
 import ./fold
 import ./helpers { point }
+import ./open_sea
 
 // `look` is a tile's color, or a moon's outline.
 data Mark { x: F64, y: F64, look: Text }
@@ -45,6 +46,21 @@ test "at each tenth of a night's width, every night is painted in its place, wit
     for night, moon in moons {
       expect moon.x == tiles[night].x and moon.y == tiles[night].y
       expect moon.look == outlines[(turns[night] * 24.0).round().to_int_clamped() % 24]
+    }
+  }
+}
+
+test "at Grey Atoll, the past is painted just as haze and storms, and next year has neither" {
+  var round = Round(open_sea.invent(7, :last), has_line: each(false, true))
+  round.launch(1)
+  round.count_down()
+  for _ in 0..100 { round.pass_night() }
+  for batch in batches(round) {
+    for (night, stamp) in batch.nights {
+      is_stormy = night is 13..=55 | 487..=522 | 1032..=1064 | 1222..=1251
+      expect (batch.glaze == :stormy) == is_stormy
+      expect (batch.glaze == :hazy) == (night < 1460 and not is_stormy)
+      expect (stamp is not none) == (1460 <= night < 1560)
     }
   }
 }

@@ -1,7 +1,7 @@
 import test_tabs { BrowserTab, css, wait }
 import ./helpers {
-  attribute, click_night, drag_edge, drawn_tiles, open_voyage, point_at_night, race_to, tile_under,
-  wait_for_catch,
+  attribute, click_night, drag_edge, drawn_tiles, open_voyage, point_at_night, race_to, sail_past,
+  tile_under, wait_for_catch,
 }
 
 with test_tabs
@@ -34,6 +34,27 @@ test "the lagoon shows the moon of the tile under the pointer" {
   point_at_night(tab, 21)
   crescent = tab.bounding_box(css(".moon .lit"))
   expect crescent.x.is_near(full.x, 1.0) and crescent.width.is_near(full.width / 2.0, 1.0)
+}
+
+test "in Grey Atoll's haze only the lagoon tells a full moon from a new one, until the catch" {
+  set_time_limit(240s)
+  tab = sail_past(3)
+  (full, new) = (100, 113)
+  tiles = drawn_tiles(tab)
+  expect tiles[full].lightness == tiles[new].lightness and attribute(tab, css(".moons"), "d") == ""
+  expect tab.count(css(".tiles")) == 4  // They're the haze, the storms and next year's two tones.
+  point_at_night(tab, full)
+  expect tab.texts(css(".caption > *"))
+    == ["11 April, year 1", "Empty water. Moon 13 nights old, full."]
+  point_at_night(tab, new)
+  expect tab.texts(css(".caption > *"))
+    == ["24 April, year 1", "Empty water. Moon 26 nights old, new."]
+  expect tab.count(css(".moon")) == 1
+
+  race_to(tab, 1788)
+  wait(2s)
+  cleared = drawn_tiles(tab)
+  expect cleared[full].lightness == 57.0 and cleared[new].lightness == 15.0
 }
 
 test "next year's tiles give nothing away" {
