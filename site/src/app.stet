@@ -37,7 +37,10 @@ view Page() {
     <div class="shore">
       <section class="workshop" class.open-sea={game.sea == :open}>
         <header>
-          <h2>"{game.current.title(game.leg)} " <small>"Reef {Int(game.leg) + 1} of {Leg.all.size}"</small></h2>
+          <h2>
+            "{game.current.title(game.leg)} "
+            <small>"Reef {Int(game.leg) + 1} of {Leg.all.size}"</small>
+          </h2>
           <FoldButtons/>
         </header>
         <Wall/>

@@ -1,5 +1,5 @@
 import test_tabs { css, open_tab, role, wait }
-import ./helpers { drag_edge, expect_a_tidy_dialog, open_voyage }
+import ./helpers { drag_edge, expect_a_tidy_dialog, open_voyage, sail_past }
 
 with test_tabs
 
@@ -15,7 +15,7 @@ test "the help stops the clock, and links to this voyage" {
   expect tab.texts(role(:timer)) == ["19"]
 }
 
-test "the help gives the keys" {
+test "the help gives the keys, and explains the open sea" {
   set_time_limit(120s)
   tab = open_voyage()
   tab.click("How to play")
@@ -24,6 +24,11 @@ test "the help gives the keys" {
   }
 
   expect tab.texts(css("dialog kbd:not(:has(kbd))")) == ["E", "L"]
+  expect tab.texts(css("dialog ul strong")) == ["Storms", "Jellyfish", "Haze", "Rufus"]
+  expect tab.has_text(
+    role(:dialog),
+    "Once a voyage, before a launch, you can lower the plumb line.",
+  )
 }
 
 test "a link with an odd voyage number still opens a reef" {
@@ -93,4 +98,9 @@ test "the sound stays muted after a reload" {
 test "random clicks and keys break nothing" {
   set_time_limit(240s)
   open_voyage().run_random_steps(60)
+}
+
+test "random clicks and keys break nothing at Grey Atoll" {
+  set_time_limit(240s)
+  sail_past(3).run_random_steps(40)
 }

@@ -43,6 +43,25 @@ pub view Help(on.close) {
       ", and Taro paddles with the arrows and drops anchor with "
       <KeyCaps keys={anchor_key(:taro)}/> "."
     </p>
+    <h3>"The open sea"</h3>
+    <p>
+      "This voyage is harder. Nothing says when the risings line up, and the sign gives no dates. "
+      "Once a voyage, before a launch, you can lower the plumb line. That folds the wall to the "
+      "month, gives the dates, and tells glows from risings. Friends share the one line."
+    </p>
+    <ul>
+      <li><strong>"Storms"</strong> " are grey, and one hides a rising. The other three are enough."</li>
+      <li>
+        <strong>"Jellyfish"</strong> " glow once a year, and line up at a wrong width. A glow looks "
+        "like a rising until you show it in the lagoon."
+      </li>
+      <li><strong>"Haze"</strong> " hides the moon on the tiles, but not in the lagoon."</li>
+      <li>
+        <strong>"Rufus"</strong> " reads the wall too. At first he copies the last date that was "
+        "seen, and after 15 seconds he goes halfway between the earliest and the latest. After 40, "
+        "or if you lower the line, he finds the very night."
+      </li>
+    </ul>
     <p>
       "To give someone else these same reefs, send them the link to "
       if game.sea == :open {

@@ -161,7 +161,7 @@ pub fn expect_a_tidy_dialog(tab: BrowserTab) {
   for (width, height) in [(360, 740), (1280, 800)] {
     tab.resize(width, height)
     wait(1s)
-    boxes = tab.bounding_boxes(css("dialog > :is(h2, h3, p, ol, div, footer)"))
+    boxes = tab.bounding_boxes(css("dialog > :is(h2, h3, p, ol, ul, div, footer)"))
     for i in 1..boxes.size { expect boxes[i - 1].y + boxes[i - 1].height <= boxes[i].y }
     expect not tab.overflows_horizontally(css("dialog"))
   }
