@@ -61,7 +61,7 @@ fn tint_of(glaze: Glaze, hue: Int) -> Tint {
     :bare(true) => Tint { hue: 44, saturation: 100, lightness: 98 }
     :bare(false) => Tint { hue: 39, saturation: 62, lightness: 87 }
     :stormy => Tint { hue: 0, saturation: 0, lightness: 46 }
-    :hazy => Tint { hue: hue - 22, saturation: 38, lightness: 72 }
+    :hazy => Tint { hue: hue - 22, saturation: 44, lightness: 62 }
   }
 }
 

@@ -46,7 +46,7 @@ view Glow(night: Night) {
 
   <g class="jellyfish" transform="translate({@tile.middle().0} {@tile.middle().1})">
     <Plate tile={@tile}/>
-    <g transform="scale({@tile.width / 40.0 + 0.75})">
+    <g transform="scale({@tile.width / 30.0 + 0.85})">
       <path class="shadow" d="M0 0{shapes.arms}"/>
       <path class="arms" d="M0 0{shapes.arms}"/>
       <path class="bell" d="M0 0{shapes.bell}"/>

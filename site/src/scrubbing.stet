@@ -59,7 +59,8 @@ task arrive {
 task celebrate {
   run while game.stage == :landed
 
-  pick(game.round.today)
+  @is_drifting = false
+  @picked = game.round.today
   @is_celebrating = true
   await sleep(4s)
   @is_celebrating = false
