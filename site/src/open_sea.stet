@@ -81,6 +81,9 @@ fn draw(voyage: Int, leg: Leg, month: LunarMonth) -> Reef? {
       has_haze: leg == :last,
     }
 
+    // A storm that began with its year could run on from the one before, and look like one long
+    // one.
+    if hazards.storms.any(storm => storm.first == 0) { continue }
     found = Reef.of(rule, hazards: hazards) else continue
     if not found.evidence().has_false_column(gap: rough_column) { return found }
   }

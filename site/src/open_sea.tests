@@ -1,3 +1,5 @@
+import codec
+import sha256
 import ./calendar { first_blank, night_count, year_of }
 import ./fold { Fold }
 
@@ -35,6 +37,7 @@ fn expect_a_fair_reef(found: Reef, leg: Leg) {
       expect storm.is_empty()
     } else {
       expect 30 <= storm.size <= 45 and storm.last() == storm[0] + storm.size - 1
+      expect not stormy.has(storm[0] - 1)
     }
   }
 
@@ -59,6 +62,22 @@ fn expect_a_fair_reef(found: Reef, leg: Leg) {
 test "each reef has its hazards, and its seen risings are enough" (voyage: Int, leg: Leg) {
   set_time_limit(120s)
   expect_a_fair_reef(invent(voyage, leg), leg)
+}
+
+// People have links to these reefs, so the digest must never be brought up to date.
+test "a link gives the reefs, storms and jellyfish that it always did" {
+  set_time_limit(120s)
+  var lines = List<Text>()
+  for voyage in 0..100 {
+    for leg in Leg.all {
+      found = invent(voyage, leg)
+      storms = found.hazards().storms.map(storm => "{storm.first}+{storm.nights}")
+      nights = found.past_risings() + [found.next_rising()] + found.hazards().glows()
+      lines.push("{found.month()} {nights.map(night => "{night}").join(" ")} {storms.join(" ")}")
+    }
+  }
+
+  expect codec.hex(sha256.sha256(lines.join("\n"))[..8]) == "e4c69bf3eec9d7b0"
 }
 
 test "the spare reefs are fair too" {
