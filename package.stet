@@ -8,6 +8,18 @@ limits site
   only site/src/round, site/src/voyage may use site/src/reef.Reef.secret_rule
   only site/src/round, site/src/voyage may use site/src/reef.Reef.next_rising
 
+  // Nor can it ask what a storm hides, or which marks are glows. It hears of those from a round.
+  only site/src/round may use site/src/reef.Reef.past_risings
+  only site/src/round, site/src/open_sea may use site/src/reef.Reef.hazards
+  only site/src/round, site/src/voyage, site/src/atlas, site/src/open_sea may use site/src/reef.Reef.evidence
+
+  // Nor can it find them out by examining or plumbing a copy of the game.
+  only site/src/voyage may use site/src/round.Round.new
+  only site/src/voyage may use site/src/round.Round.examine
+  only site/src/voyage may use site/src/round.Round.lower_line
+  only site/src/game may use site/src/voyage.Voyage.examine
+  only site/src/game may use site/src/voyage.Voyage.lower_line
+
   // Nor can a view peek by running a copy of the game forward, to the rising or to Rufus's move.
   only site/src/voyage may use site/src/round.Round.pass_night
   only site/src/voyage may use site/src/round.Round.count_down

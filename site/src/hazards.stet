@@ -3,7 +3,8 @@ import ./calendar { Day, Night, day_of, first_blank, past_years, year_length, ye
 import ./rule { Rule }
 
 // A storm blows itself out within its year.
-pub data Storm { first: Day, nights: Int } where 30 <= nights <= 45 and first + nights <= year_length
+pub data Storm { first: Day, nights: Int }
+  where 30 <= nights <= 45 and first + nights <= year_length
 
 // `storms` has one for each past year, or none at all. Jellyfish keep to the same kind of rule as
 // the palolo, but their moon isn't the one in the sky.

@@ -50,9 +50,12 @@ pub view Help(on.close) {
       "month, gives the dates, and tells glows from risings. Friends share the one line."
     </p>
     <ul>
-      <li><strong>"Storms"</strong> " are grey, and one hides a rising. The other three are enough."</li>
       <li>
-        <strong>"Jellyfish"</strong> " glow once a year, and line up at a wrong width. A glow looks "
+        <strong>"Storms"</strong> " are grey, and one hides a rising. The other three are enough."
+      </li>
+      <li>
+        <strong>"Jellyfish"</strong>
+        " glow once a year, and line up at a wrong width. A glow looks "
         "like a rising until you show it in the lagoon."
       </li>
       <li><strong>"Haze"</strong> " hides the moon on the tiles, but not in the lagoon."</li>

@@ -148,7 +148,10 @@ pub fn tile_under(tab: BrowserTab, tiles: [DrawnTile], selector: Str) -> Int? {
 pub fn marked_nights(tab: BrowserTab) -> List<Int> {
   tiles = drawn_tiles(tab)
   List
-    .filled_by(tab.count(css(any_mark)), i => tile_under(tab, tiles, "{any_mark}:nth-child({i + 1})"))
+    .filled_by(
+      tab.count(css(any_mark)),
+      i => tile_under(tab, tiles, "{any_mark}:nth-child({i + 1})"),
+    )
     .filter_map(night => night)
 }
 

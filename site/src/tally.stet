@@ -51,7 +51,9 @@ pub view Tally(on.close) {
       <button on.click={game.start_over(game.current.rival, game.sea.other())}>
         {wording.sail(game.sea.other())}
       </button>
-      <button class="primary" on.click={game.start_over(game.current.rival, game.sea)}>"Sail again"</button>
+      <button class="primary" on.click={game.start_over(game.current.rival, game.sea)}>
+        "Sail again"
+      </button>
     </footer>
   </dialog.Dialog>
 }
