@@ -23,13 +23,15 @@ const tries = 1000
 
 // Each leg has a spare reef, in case no draw is fair. Its moon is its own, so that no other leg can
 // have it. They're made as the page is built, so a bad one can't reach a player.
-const spares: List<Reef> = [
+const spares: List<ClearReef> = [
   spare_reef(:home, 27_770), spare_reef(:second, 29_870), spare_reef(:third, 32_370),
   spare_reef(:last, 34_470),
 ]
 
 // Nothing here announces the true column, so even a rough one at another width would mislead.
 const rough_column = slivers * 3 / 2
+
+type ClearReef = Reef where not it.evidence().has_false_column(gap: rough_column)
 
 // The calm sea has the earlier streams of a voyage's number, for its reefs and for Rufus.
 const first_stream = 2 * Leg.all.size
@@ -38,7 +40,7 @@ fn has_storms(leg: Leg) -> Bool { leg is :second | :last }
 
 fn has_jellyfish(leg: Leg) -> Bool { leg is :third | :last }
 
-fn spare_reef(leg: Leg, month: LunarMonth) -> Reef {
+fn spare_reef(leg: Leg, month: LunarMonth) -> ClearReef {
   draw(0, leg, month) else panic("a spare reef's moon has to have a fair rule")
 }
 

@@ -179,6 +179,15 @@ pub proof fn every_explanation_agrees(reef: Reef, guess: Rule) {
   require every night in reef.evidence().risings { guess.rises_on(night) }
   claim guess.rising(past_years) == reef.next_rising()
 
+  // The guess has the right age, and its season has opened by the earliest date and lasts to the
+  // latest.
+  spec seen = reef.evidence()
+  prove guess.age == reef.rule.age by {
+    prove guess.rises_on(seen.risings[0]) and reef.rule.rises_on(seen.risings[0])
+  }
+
+  prove guess.opening <= seen.season().least
+  prove (seen.season().most - guess.opening) * slivers < reef.month()
   proof moon.ages_repeat_monthly(guess.moon, guess.rising(past_years), reef.next_rising())
 }
 

@@ -57,8 +57,6 @@ pub fn Round.new(reef: Reef, has_line: Bool = true) -> Round {
 
 // The catch clears every hazard.
 pub fn Round.is_stormy(self, night: Night) -> Bool {
-  claim result == (@stage != :landed and @reef.hazards().is_stormy(night))
-
   @stage != :landed and @reef.hazards().is_stormy(night)
 }
 
@@ -76,7 +74,8 @@ pub fn Round.sighting(self, night: Night) -> Sighting? {
   claim never panics
 
   // Every night of a storm gives the same answer, whatever it hides.
-  claim (result is none) == (night > @today or @is_stormy(night))
+  claim (result is none)
+    == (night > @today or (@stage != :landed and @reef.hazards().is_stormy(night)))
 
   // A glow and a rising give the same answer too, until a player has a right to know.
   spec is_rising = night == @reef.secret_rule().rising(year_of(night))

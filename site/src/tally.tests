@@ -24,6 +24,8 @@ test "a whole voyage ends in a tally of its four reefs, and another can begin" {
   expect tab.texts(css("td:nth-child(3)"))
     == ["5 (spot on)", "4 (1 night late)", "0 (100 nights early)", "2 (5 nights early)"]
   expect tab.texts(css("td:nth-child(4)")).map(cell => cell.first_bytes(1)) == ["0", "0", "1", "0"]
+  expect tab.texts(css("dialog footer button"))
+    == ["Back to the wall", "Sail the open sea", "Sail again"]
   expect_a_tidy_dialog(tab)
 
   tab.click("Sail again")

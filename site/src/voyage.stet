@@ -56,7 +56,9 @@ pub type Voyage {
   claim every method except [lower_line] { @line_lowered_at == old @line_lowered_at }
   claim every method except [sail_on, examine] { @round.examined == old @round.examined }
   claim @seconds_studied >= 0
-  claim every method except [sail_on, pass_second] { @seconds_studied == old @seconds_studied }
+  claim every method except [sail_on, pass_second, study] {
+    @seconds_studied == old @seconds_studied
+  }
   // Each part of a voyage is changed only by the methods whose job that is.
   claim every method {
     @number == old @number and @rival == old @rival and @sea == old @sea
@@ -201,6 +203,10 @@ pub fn Voyage.lower_line(edit self) {
 
 pub fn Voyage.examine(edit self, night: Night) {
   claim never panics
+  claim @round.stage == old @round.stage
+  claim every other: Night {
+    other == night or @round.examined.has(other) == (old @round).examined.has(other)
+  }
 
   @round.examine(night)
 }
@@ -340,6 +346,7 @@ fn Voyage.study(edit self) { @seconds_studied += 1 }
 
 fn Voyage.neighbors_choice(self) -> NextYearNight {
   if @sea == :open {
+    proof reading_a_fair_reef(@round.reef, @way())
     return reading.choose(@round.reef.evidence(), @way(), @round.canoes.at(:mango))
   }
 
@@ -351,6 +358,17 @@ fn Voyage.neighbors_choice(self) -> NextYearNight {
     u16.wrap(rng.next()),
     @round.canoes.at(:mango),
   )
+}
+
+// On a fair reef, there's always a next night for him to take.
+proof fn reading_a_fair_reef(fair: Reef, way: Way) {
+  spec wanted = reading.favorite(fair.evidence(), way)
+  claim wanted < calendar.last_night
+  claim if way == :plumbing { wanted == fair.next_rising() }
+  claim if way == :copying { (wanted - fair.next_rising()).abs() >= 2 }
+
+  reef.the_past_points_to_one_night(fair, wanted)
+  reef.the_past_points_to_one_night(fair, fair.next_rising())
 }
 
 // Does nothing until the catch is landed, or on the last reef.
