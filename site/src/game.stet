@@ -21,6 +21,12 @@ pub live is_racing = @stage is :racing(_)
 // Lowering the plumb line counts, or changing rivals would give it back for the same reefs.
 pub live has_begun = @leg != :home or @stage != :studying or @current.line_lowered_at is not none
 
+pub live link: Href = if @sea == :open {
+  "?voyage={@current.number}&sea=open"
+} else {
+  "?voyage={@current.number}"
+}
+
 fn linked_number() -> Int? { (try router.query("voyage")).to_int() }
 
 fn linked_sea() -> Sea {
@@ -61,6 +67,13 @@ pub fn start_over(rival: Rival, next_sea: Sea) {
 pub fn set_paused(should_pause: Bool) { @is_paused = should_pause }
 
 fn is_clock_stopped() -> Bool { @is_paused or @is_hidden }
+
+task name_the_voyage {
+  // Back can change the address without loading the page, if a fragment was added to it.
+  restart on @link, router.url
+
+  router.replace(@link)
+}
 
 task watch_the_tab {
   loop {

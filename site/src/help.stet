@@ -68,9 +68,9 @@ pub view Help(on.close) {
     <p>
       "To give someone else these same reefs, send them the link to "
       if game.sea == :open {
-        <a href="?voyage={@number}&sea=open" target="_blank">"voyage {@number} on the open sea"</a>
+        <a href={game.link} target="_blank">"voyage {@number} on the open sea"</a>
       } else {
-        <a href="?voyage={@number}" target="_blank">"voyage {@number}"</a>
+        <a href={game.link} target="_blank">"voyage {@number}"</a>
       }
       "."
     </p>

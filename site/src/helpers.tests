@@ -1,5 +1,5 @@
 // What the page tests share. Most play voyage 7, and they read the wall back from its drawing.
-import test_tabs { BrowserTab, becomes_true, css, open_tab, wait }
+import test_tabs { BrowserTab, becomes_true, css, open_tab, role, wait }
 import ./calendar { day_name }
 import ./scoring { Side }
 
@@ -18,6 +18,15 @@ pub fn open_link(link: Str) -> BrowserTab {
   tab.set_frame_rate(4)
   wait(500ms)
   tab
+}
+
+pub fn reef_name(tab: BrowserTab) -> Text { tab.texts(css(".workshop h2"))[0] }
+
+pub fn help_link(tab: BrowserTab) -> Text {
+  tab.click("How to play")
+  link = attribute(tab, role(:link), "href")
+  tab.press("escape")
+  link
 }
 
 // Takes hold of the edge and moves it by a number of tiles, without letting go.

@@ -1,18 +1,10 @@
-import test_tabs { BrowserTab, css, open_blank_tab, role, wait }
+import test_tabs { css, open_blank_tab }
 import ./helpers {
-  attribute, expect_a_tidy_dialog, open_link, open_the_open_sea, open_voyage, race_to, skip_reef,
+  expect_a_tidy_dialog, help_link, open_link, open_the_open_sea, open_voyage, race_to, reef_name,
+  skip_reef,
 }
 
 with test_tabs
-
-fn reef_name(tab: BrowserTab) -> Text { tab.texts(css(".workshop h2"))[0] }
-
-fn help_link(tab: BrowserTab) -> Text {
-  tab.click("How to play")
-  link = attribute(tab, role(:link), "href")
-  tab.press("escape")
-  link
-}
 
 test "any sea but the open one gives the calm voyage" {
   set_time_limit(120s)
