@@ -26,4 +26,8 @@ limits site
   only site/src/game may use site/src/voyage.Voyage.pass_night
   only site/src/game may use site/src/voyage.Voyage.pass_second
 
+  // Nor can it peek by resuming from progress that it has made up.
+  only site/src/voyage may use site/src/round.Round.resume
+  only site/src/game may use site/src/voyage.Voyage.resume
+
 ui site/

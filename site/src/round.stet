@@ -55,6 +55,27 @@ pub fn Round.new(reef: Reef, has_line: Bool = true) -> Round {
   Round { reef, has_line }
 }
 
+// What has been done in a round. It says nothing of the reef, or of how far a sweep has got.
+pub data Play { stage: Stage, canoes: Canoes, anchored: List<Side>, examined: List<Night> }
+
+pub fn Round.play(self) -> Play {
+  Play { stage: @stage, canoes: @canoes, anchored: @anchored, examined: @examined }
+}
+
+// Returns none for play that would break a round's rules. A sweep starts again from New Year.
+pub fn Round.resume(reef: Reef, has_line: Bool, play: Play) -> Round? {
+  Play { stage, canoes, anchored, examined } = play
+  is_possible = match stage {
+    :studying => canoes == Canoes()
+    :racing(seconds_left) => seconds_left > 0 and not Side.all.all(side => anchored.has(side))
+    :sweeping | :landed => true
+  }
+
+  if not is_possible or anchored.any(side => canoes.at(side) is none) { return none }
+  today: Night = if stage == :landed { reef.next_rising() } else { first_blank - 1 }
+  Round { reef, stage, canoes, anchored, today, has_line, examined }
+}
+
 // The catch clears every hazard.
 pub fn Round.is_stormy(self, night: Night) -> Bool {
   @stage != :landed and @reef.hazards().is_stormy(night)

@@ -6,7 +6,7 @@ import ./neighbor { Hunch }
 import ./open_sea
 import ./reading { Way }
 import ./reef { Reef }
-import ./round { Round }
+import ./round { Play, Round, Stage }
 import ./rule { Rule }
 import ./scoring { Canoes, Side }
 
@@ -107,6 +107,73 @@ fn round_for(number: Int, sea: Sea, leg: Leg) -> Round {
   Round(reef_for(number, sea, leg), has_line: sea == :calm)
 }
 
+// All that's needed to carry on with a voyage. The reefs and their risings are left out, since the
+// number and the sea give them. `left_behind` has where the canoes were at each earlier reef.
+pub data Progress {
+  number: Int,
+  rival: Rival,
+  sea: Sea,
+  left_behind: List<Canoes>,
+  play: Play,
+  line_lowered_at: Leg?,
+  seconds_studied: Int,
+}
+
+pub fn Voyage.progress(self) -> Progress {
+  Progress {
+    number: @number,
+    rival: @rival,
+    sea: @sea,
+    left_behind: @earlier_hauls.map(haul => haul.canoes),
+    play: @round.play(),
+    line_lowered_at: @line_lowered_at,
+    seconds_studied: @seconds_studied,
+  }
+}
+
+// Returns none for progress that would break a voyage's rules, as it may if it was written by hand.
+pub fn Voyage.resume(kept: Progress) -> Voyage? {
+  Progress { number, rival, sea, left_behind, play, line_lowered_at, seconds_studied } = kept
+  leg = try Leg.all.get(left_behind.size)
+  if line_lowered_at is some(lowered) and (sea == :calm or Int(lowered) > Int(leg)) { return none }
+  if play.stage is :racing(seconds_left) and seconds_left > leg.seconds { return none }
+
+  // A Size leaves the count billions of years of room to grow.
+  if Size.of(seconds_studied) is none { return none }
+  has_line = sea == :calm or line_lowered_at == leg
+  resumed = try Round.resume(reef_for(number, sea, leg), has_line, play)
+  if rival == :neighbor and (play.canoes.at(:taro) is not none) != is_rufus_due(leg, play.stage) {
+    return none
+  }
+
+  earlier_hauls = List.filled_by(left_behind.size, place => {
+    haul_at(Leg.all[place], reef_for(number, sea, Leg.all[place]), left_behind[place])
+  })
+
+  Voyage {
+    number,
+    rival,
+    sea,
+    leg,
+    round: resumed,
+    line_lowered_at,
+    earlier_hauls,
+    seconds_studied,
+  }
+}
+
+fn is_rufus_due(leg: Leg, stage: Stage) -> Bool {
+  match stage {
+    :studying => false
+    :racing(seconds_left) => seconds_left <= leg.seconds - neighbor.paddling_seconds
+    :sweeping | :landed => true
+  }
+}
+
+fn haul_at(leg: Leg, reef: Reef, canoes: Canoes) -> Haul {
+  Haul { leg, rule: reef.secret_rule(), rising: reef.next_rising(), canoes }
+}
+
 pub fn Voyage.name(self, side: Side) -> Text { paddler_name(@rival, side) }
 
 table paddler_name(rival: Rival, side: Side) -> Str {
@@ -150,8 +217,7 @@ pub fn Voyage.haul(self) -> Haul? {
   }
 
   if @round.stage != :landed { return none }
-  reef = @round.reef
-  Haul { leg: @leg, rule: reef.secret_rule(), rising: reef.next_rising(), canoes: @round.canoes }
+  haul_at(@leg, @round.reef, @round.canoes)
 }
 
 pub fn Voyage.hauls(self) -> List<Haul> {
