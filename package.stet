@@ -28,6 +28,6 @@ limits site
 
   // Nor can it peek by resuming from progress that it has made up.
   only site/src/voyage may use site/src/round.Round.resume
-  only site/src/game may use site/src/voyage.Voyage.resume
+  only site/src/game may use site/src/voyage.arrive
 
 ui site/

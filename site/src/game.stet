@@ -1,10 +1,11 @@
 // The voyage that's being played, and the clocks that drive it.
 import router
 import ./calendar { NextYearNight, Night }
+import ./keeping
 import ./scoring { Side }
 import ./voyage { Rival, Sea, Voyage }
 
-pub var current = Voyage(linked_number() else random_number(), :neighbor, sea: linked_sea())
+pub var current = voyage.arrive(linked_number(), linked_sea(), keeping.recall(), random_number())
 
 // The clock stops while a dialog covers the wall, or the tab is hidden.
 var is_paused = false
@@ -73,6 +74,12 @@ task name_the_voyage {
   restart on @link, router.url
 
   router.replace(@link)
+}
+
+task keep_the_voyage {
+  restart on @current.progress()
+
+  keeping.keep(@current.progress())
 }
 
 task watch_the_tab {

@@ -1,6 +1,6 @@
 import random
 import test_tabs { BrowserTab, css, role, wait }
-import ./helpers { help_link, open_link, open_voyage, reef_name }
+import ./helpers { dates, help_link, open_link, open_voyage, reef_name }
 
 with test_tabs
 
@@ -55,10 +55,10 @@ test "with no link, the address gains the voyage, follows its sea, and adds no s
   tab = open_voyage(8)
   tab.visit("/")
   shared = help_link(tab)
-  risings = tab.texts(css(".logbook .date"))
+  risings = dates(tab)
   expect tab.address() == "/{shared}" and shared != "?voyage=8" and risings.size == 4
   tab.reload()
-  expect tab.address() == "/{shared}" and tab.texts(css(".logbook .date")) == risings
+  expect tab.address() == "/{shared}" and dates(tab) == risings
   tab.click("Sail the open sea")
   expect tab.address() == "/{shared}&sea=open"
   tab.reload()

@@ -22,6 +22,8 @@ pub fn open_link(link: Str) -> BrowserTab {
 
 pub fn reef_name(tab: BrowserTab) -> Text { tab.texts(css(".workshop h2"))[0] }
 
+pub fn dates(tab: BrowserTab) -> List<Text> { tab.texts(css(".logbook :is(.date, em)")) }
+
 pub fn help_link(tab: BrowserTab) -> Text {
   tab.click("How to play")
   link = attribute(tab, role(:link), "href")

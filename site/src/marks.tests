@@ -1,7 +1,7 @@
 import test_tabs { BrowserTab, css, wait }
 import ./helpers {
-  any_mark, attribute, drawn_tiles, marked_nights, open_link, point_at_night, race_to, sail_past,
-  skip_reef,
+  any_mark, attribute, dates, drawn_tiles, marked_nights, open_link, point_at_night, race_to,
+  sail_past, skip_reef,
 }
 
 with test_tabs
@@ -20,8 +20,6 @@ fn kinds(tab: BrowserTab) -> Text {
     })
     .join("")
 }
-
-fn dates(tab: BrowserTab) -> List<Text> { tab.texts(css(".logbook :is(.date, em)")) }
 
 test "Jellyfish Sound's eight marks are alike until each is shown, or the line is lowered" {
   set_time_limit(240s)

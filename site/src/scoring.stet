@@ -1,4 +1,5 @@
 // Who fills their buckets, once the palolo have risen.
+import json { Json }
 import ./calendar { NextYearNight }
 
 // The two paddlers are known by the colors of their canoes.
@@ -13,6 +14,8 @@ pub fn Side.other(self) -> Side {
 // A canoe is none while it's still on the beach.
 pub type Canoes { mango: NextYearNight? = none, taro: NextYearNight? = none }
   claim @mango is none or @mango != @taro
+
+pub Canoes is Json
 
 pub fn Canoes.new() -> Canoes { Canoes {} }
 

@@ -1,4 +1,5 @@
 // A whole match: a round on each of four reefs, against the neighbor or a friend.
+import json { Json }
 import random
 import ./atlas { Leg }
 import ./calendar { NextYearNight, Night }
@@ -119,6 +120,8 @@ pub data Progress {
   seconds_studied: Int,
 }
 
+pub Progress is Json { is_saved = true }
+
 pub fn Voyage.progress(self) -> Progress {
   Progress {
     number: @number,
@@ -132,7 +135,7 @@ pub fn Voyage.progress(self) -> Progress {
 }
 
 // Returns none for progress that would break a voyage's rules, as it may if it was written by hand.
-pub fn Voyage.resume(kept: Progress) -> Voyage? {
+fn Voyage.resume(kept: Progress) -> Voyage? {
   Progress { number, rival, sea, left_behind, play, line_lowered_at, seconds_studied } = kept
   leg = try Leg.all.get(left_behind.size)
   if line_lowered_at is some(lowered) and (sea == :calm or Int(lowered) > Int(leg)) { return none }
@@ -160,6 +163,18 @@ pub fn Voyage.resume(kept: Progress) -> Voyage? {
     earlier_hauls,
     seconds_studied,
   }
+}
+
+// The voyage that a page opens with. `linked` is the address's number, and `spare` is a random one.
+pub fn arrive(linked: Int?, sea: Sea, kept: Progress?, spare: Int) -> Voyage {
+  if kept is some(progress)
+      and linked == progress.number
+      and sea == progress.sea
+      and Voyage.resume(progress) is some(resumed) {
+    return resumed
+  }
+
+  Voyage(linked else spare, :neighbor, sea: sea)
 }
 
 fn is_rufus_due(leg: Leg, stage: Stage) -> Bool {
