@@ -1,7 +1,7 @@
 import test_tabs { BrowserTab, css, open_blank_tab, role, wait }
 import ./helpers {
-  click_night, dates, help_link, open_the_open_sea, open_voyage, race_to, reef_name, skip_reef,
-  wait_for_catch,
+  berths, click_night, dates, help_link, open_the_open_sea, open_voyage, point_at_night,
+  race_a_friend, race_to, reef_name, skip_reef, wait_for_catch,
 }
 
 with test_tabs
@@ -123,4 +123,117 @@ test "storage that fills up doesn't leave an earlier reef to be played again" {
   click_night(tab, 1753)
   reload(tab)
   expect_a_fresh_start(tab)
+}
+
+test "a reload doesn't give the plumb line back, at its own reef or the next" {
+  set_time_limit(120s)
+  tab = open_the_open_sea()
+  tab.click("Lower the plumb line")
+  reload(tab)
+  expect tab.is_disabled("Lower the plumb line") and tab.is_visible("is following the line")
+  tab.click("Play a friend")
+  tab.click("Keep playing")
+  tab.click("Launch the canoes")
+  expect tab.texts(css(".coach strong")) == ["27 March", "21 April"]
+  wait(20s)
+  wait_for_catch(tab)
+
+  // The catch still folds the wall to the month.
+  reload(tab)
+  wait(1s)
+  expect tab.count(css(".plumb")) == 1
+  tab.click("Sail on to Squall Reach")
+  reload(tab)
+  expect tab.is_disabled("Lower the plumb line") and tab.is_visible("is copying the last date")
+}
+
+test "Rufus's study goes on after a reload, though changing rival starts it again" {
+  set_time_limit(120s)
+  tab = open_the_open_sea()
+  wait(14s)
+  reload(tab)
+  expect tab.is_visible("is copying the last date")
+  wait(1s)
+  expect tab.is_visible("is going halfway")
+  tab.click("Play a friend")
+  reload(tab)
+  tab.click("Play Rufus")
+  reload(tab)
+  expect tab.is_visible("is copying the last date") and tab.address() == "/?voyage=7&sea=open"
+}
+
+test "a race keeps its clock, its canoes and its anchors, and the keys still paddle" {
+  set_time_limit(120s)
+  tab = race_a_friend()
+  for night in [1753, 1750] { click_night(tab, night) }
+  tab.press("e")
+  wait(5500ms)
+  reload(tab)
+  expect tab.texts(role(:timer)) == ["15"] and berths(tab) == ["21 October", "18 October"]
+  for stroke in ["d", "right"] { tab.press(stroke) }
+  expect berths(tab) == ["21 October", "19 October"] and tab.is_disabled("Drop Mango's anchor")
+  wait(1s)
+  expect tab.texts(role(:timer)) == ["14"]
+}
+
+test "a reload during the sweep or after the catch gives no second try" {
+  set_time_limit(120s)
+  tab = open_voyage()
+  tab.click("Launch the canoes")
+  click_night(tab, 1751)
+  wait(21s)
+  reload(tab)
+  expect tab.is_visible("Time sweeps forward…") and totals(tab) == ["0", "0"]
+  wait_for_catch(tab)
+  outcome = berths(tab)
+  reload(tab)
+  expect totals(tab) == ["3", "0"] and berths(tab) == outcome and outcome[0] == "2 nights early"
+  expect dates(tab).size == 5 and tab.texts(css(".caption strong")) == ["21 October, year 5"]
+  tab.click("Sail on to Plum Shoals")
+  expect totals(tab) == ["3", "0"]
+}
+
+// The page kept this at voyage 7's Jellyfish Sound, so it also pins what a later page has to read.
+const at_the_sound = `{"number":7,"rival":"neighbor","sea":"open",`
+  + `"left_behind":[{"mango":1552,"taro":1545},{"taro":1620}],`
+  + `"play":{"stage":"studying","canoes":{},"anchored":[],"examined":[]},"seconds_studied":3}`
+
+fn open_with(kept: Str) -> BrowserTab {
+  tab = open_blank_tab()
+  tab.store(:tab, "voyage", kept)
+  tab.visit("/?voyage=7&sea=open")
+  tab.set_frame_rate(4)
+  wait(500ms)
+  tab
+}
+
+test "the marks that were examined stay known, and no others become so" {
+  set_time_limit(120s)
+  tab = open_with(at_the_sound)
+  expect reef_name(tab) == "Jellyfish Sound Reef 3 of 4" and totals(tab) == ["5", "1"]
+  for night in [609, 907] { point_at_night(tab, night) }
+  tab.hover(css("h2"))
+  reload(tab)
+  expect [".glimmer", ".jellyfish", ".rising"].map(kind => tab.count(css(kind))) == [6, 1, 1]
+  expect dates(tab) == ["27 June"]
+}
+
+test "what's kept is dropped if it's cut short, or if it breaks a rule" {
+  set_time_limit(120s)
+  (sound, damaged) = each(
+    (`:3}`, ""),
+    (`"taro":1545`, `"taro":1552`),
+    (`"taro":1545`, `"taro":3`),
+    (`"studying"`, `"landed"`),
+    (`:3}`, `:9223372036854775807}`),
+  )
+  expect_a_fresh_start(open_with(at_the_sound.replace(sound, damaged)), first_reef: "Bare Passage")
+}
+
+test "a number that JavaScript would round is kept exactly" {
+  set_time_limit(120s)
+  tab = open_voyage(each(9007199254740993, Int.min_value()))
+  tab.click("Play a friend")
+  reload(tab)
+  expect paddlers(tab) == ["Mango", "Taro"]
 }
