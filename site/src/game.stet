@@ -77,6 +77,8 @@ task name_the_voyage {
 }
 
 task keep_the_voyage {
+  // Back can bring this page out of the browser's memory, after the tab has kept another voyage.
+  run while not @is_hidden
   restart on @current.progress()
 
   keeping.keep(@current.progress())

@@ -237,3 +237,15 @@ test "a number that JavaScript would round is kept exactly" {
   reload(tab)
   expect paddlers(tab) == ["Mango", "Taro"]
 }
+
+test "a page that Back brings out of the browser's memory keeps its voyage again" {
+  set_time_limit(120s)
+  tab = race_a_friend()
+
+  // Meanwhile, the tab has been to another voyage's page.
+  tab.hide()
+  tab.store(:tab, "voyage", at_the_sound, is_heard: false)
+  tab.show()
+  tab.reload()
+  expect paddlers(tab) == ["Mango", "Taro"] and tab.count(role(:timer)) == 1
+}
