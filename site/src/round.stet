@@ -64,6 +64,11 @@ pub fn Round.play(self) -> Play {
 
 // Returns none for play that would break a round's rules. A sweep starts again from New Year.
 pub fn Round.resume(reef: Reef, has_line: Bool, play: Play) -> Round? {
+  claim never panics
+  claim if result is some(resumed) {
+    resumed.reef == reef and resumed.has_line == has_line and resumed.play() == play
+  }
+
   Play { stage, canoes, anchored, examined } = play
   is_possible = match stage {
     :studying => canoes == Canoes()

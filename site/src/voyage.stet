@@ -56,6 +56,7 @@ pub type Voyage {
   }
   claim every method except [lower_line] { @line_lowered_at == old @line_lowered_at }
   claim every method except [sail_on, examine] { @round.examined == old @round.examined }
+  claim if @round.stage is :racing(seconds_left) { seconds_left <= @leg.seconds }
   claim @seconds_studied >= 0
   claim every method except [sail_on, pass_second, study] {
     @seconds_studied == old @seconds_studied
@@ -82,6 +83,10 @@ pub type Voyage {
       @round.stage == old @round.stage or @round.are_both_anchored()
     }
   }
+  // No move takes a voyage off its own reefs, which is what lets a reload find them again.
+  claim every method {
+    if (old self).is_on_its_own_reefs() { @is_on_its_own_reefs() }
+  }
   // Only the rising can change the score.
   claim every method except [pass_night] {
     @hauls() == old @hauls() and every side: Side { @total(side) == (old self).total(side) }
@@ -95,13 +100,20 @@ pub fn Voyage.new(number: Int, rival: Rival, sea: Sea = :calm) -> Voyage {
   claim result.number == number and result.rival == rival and result.sea == sea
   claim result.line_lowered_at is none
   claim result.hauls().is_empty() and result.round.stage == :studying
-  claim result.round.reef == reef_for(number, sea, :home)
+  claim result.round.reef == reef_for(number, sea, :home) and result.is_on_its_own_reefs()
 
   Voyage { number, rival, sea, round: round_for(number, sea, :home) }
 }
 
 fn reef_for(number: Int, sea: Sea, leg: Leg) -> Reef {
   if sea == :calm { atlas.invent(number, leg) } else { open_sea.invent(number, leg) }
+}
+
+spec fn Voyage.is_on_its_own_reefs(self) -> Bool {
+  @round.reef == reef_for(@number, @sea, @leg) and every haul in @earlier_hauls {
+    haul.rule == reef_for(@number, @sea, haul.leg).secret_rule()
+      and haul.rising == reef_for(@number, @sea, haul.leg).next_rising()
+  }
 }
 
 fn round_for(number: Int, sea: Sea, leg: Leg) -> Round {
@@ -136,6 +148,9 @@ pub fn Voyage.progress(self) -> Progress {
 
 // Returns none for progress that would break a voyage's rules, as it may if it was written by hand.
 fn Voyage.resume(kept: Progress) -> Voyage? {
+  claim never panics
+  claim if result is some(resumed) { resumed.progress() == kept and resumed.is_on_its_own_reefs() }
+
   Progress { number, rival, sea, left_behind, play, line_lowered_at, seconds_studied } = kept
   leg = try Leg.all.get(left_behind.size)
   if line_lowered_at is some(lowered) and (sea == :calm or Int(lowered) > Int(leg)) { return none }
@@ -167,6 +182,14 @@ fn Voyage.resume(kept: Progress) -> Voyage? {
 
 // The voyage that a page opens with. `linked` is the address's number, and `spare` is a random one.
 pub fn arrive(linked: Int?, sea: Sea, kept: Progress?, spare: Int) -> Voyage {
+  // Whatever was kept, the page gets the address's voyage.
+  claim never panics
+  claim result.number == (linked else spare) and result.sea == sea and result.is_on_its_own_reefs()
+
+  // That's either just as it was kept, or at its start and against Rufus.
+  claim (linked is not none and kept == some(result.progress()))
+    or result == Voyage(linked else spare, :neighbor, sea: sea)
+
   if kept is some(progress)
       and linked == progress.number
       and sea == progress.sea
@@ -175,6 +198,16 @@ pub fn arrive(linked: Int?, sea: Sea, kept: Progress?, spare: Int) -> Voyage {
   }
 
   Voyage(linked else spare, :neighbor, sea: sea)
+}
+
+// A reload neither takes anything away nor gives anything back. At most it starts a sweep again.
+pub proof fn a_reload_changes_nothing(before: Voyage, spare: Int) {
+  require before.is_on_its_own_reefs() and Size.of(before.seconds_studied) is not none
+
+  spec after = arrive(before.number, before.sea, before.progress(), spare)
+  claim after.leg == before.leg and after.round.reef == before.round.reef
+  claim after.hauls() == before.hauls() and after.progress() == before.progress()
+  claim after == before or before.round.stage == :sweeping
 }
 
 fn is_rufus_due(leg: Leg, stage: Stage) -> Bool {
