@@ -249,3 +249,41 @@ test "a page that Back brings out of the browser's memory keeps its voyage again
   tab.reload()
   expect paddlers(tab) == ["Mango", "Taro"] and tab.count(role(:timer)) == 1
 }
+
+// Only Chromium holds earlier pages in memory, and a test moves there once it measures something.
+fn hold_pages_in_memory(tab: BrowserTab) { _ = tab.bounding_box(css("#wall")) }
+
+fn travel(tab: BrowserTab, steps: Int) {
+  for _ in 0..steps.abs() {
+    if steps < 0 { tab.back() } else { tab.forward() }
+    wait(500ms)
+  }
+}
+
+test "Back and Forward show the kept voyage with all its buckets" {
+  set_time_limit(240s)
+  tab = open_voyage()
+  race_to(tab, 1753)
+  tab.click("Sail on to Plum Shoals")
+
+  // A test can't visit another site in between, so another link gives the voyage a second page.
+  tab.visit("/?voyage=7&from=chat")
+  race_to(tab, 1790)
+  tab.click("Sail on to Kettle Bank")
+  for steps in [-1, 0, 1] {
+    if steps == 0 { reload(tab) } else { travel(tab, steps) }
+    expect reef_name(tab) == "Kettle Bank Reef 3 of 4" and totals(tab) == ["9", "0"]
+  }
+}
+
+test "Back doesn't give the plumb line back" {
+  set_time_limit(120s)
+  tab = open_the_open_sea()
+  hold_pages_in_memory(tab)
+  tab.visit("/?voyage=7&sea=open&from=chat")
+  tab.click("Lower the plumb line")
+  travel(tab, -1)
+  expect tab.is_disabled("Lower the plumb line")
+  reload(tab)
+  expect tab.is_disabled("Lower the plumb line")
+}
