@@ -1,3 +1,4 @@
+import random
 import test_tabs { BrowserTab, css, open_blank_tab, role, wait }
 import ./helpers {
   berths, click_night, dates, help_link, open_the_open_sea, open_voyage, point_at_night,
@@ -286,4 +287,44 @@ test "Back doesn't give the plumb line back" {
   expect tab.is_disabled("Lower the plumb line")
   reload(tab)
   expect tab.is_disabled("Lower the plumb line")
+}
+
+// What a player would miss, if leaving the page changed it.
+fn standing(tab: BrowserTab) -> List<Text> {
+  tab.texts(css(".workshop h2, .score, .logbook, .coach button:enabled"))
+}
+
+// Makes the next move of a match between friends, whatever stage it's at.
+fn play_on(tab: BrowserTab, luck: Int) {
+  if tab.is_visible("Launch the canoes") {
+    should_lower = luck == 0 and tab.is_enabled("Lower the plumb line")
+    tab.click(if should_lower { "Lower the plumb line" } else { "Launch the canoes" })
+  } else if tab.count(css(".verdict")) == 1 {
+    tab.click(css(".coach button"))
+  } else if tab.count(css(".canoe")) == 0 {
+    for stroke in ["d", "right", if luck == 0 { "e" } else { "w" }] { tab.press(stroke) }
+  } else {
+    for stroke in ["e", "l"] { tab.press(stroke) }
+    wait_for_catch(tab)
+  }
+
+  wait(1s)
+}
+
+test "however a tab moves among a voyage's pages, each shows it as it was last played" {
+  set_time_limit(240s)
+  var rng = random.new(each(1, 2, 3))
+  tab = open_the_open_sea()
+  hold_pages_in_memory(tab)
+  for _ in 0..2 { tab.visit("/?voyage=7&sea=open&from=chat") }
+  tab.click("Play a friend")
+  var page = 2
+  for _ in 0..12 {
+    play_on(tab, rng.below(2))
+    last_played = standing(tab)
+    next = rng.below(3)
+    if next == page { reload(tab) } else { travel(tab, next - page) }
+    page = next
+    expect standing(tab) == last_played
+  }
 }
