@@ -29,5 +29,6 @@ limits site
   // Nor can it peek by resuming from progress that it has made up.
   only site/src/voyage may use site/src/round.Round.resume
   only site/src/game may use site/src/voyage.arrive
+  only site/src/game may use site/src/voyage.rejoin
 
 ui site/

@@ -87,7 +87,10 @@ task keep_the_voyage {
 task watch_the_tab {
   loop {
     @is_hidden = not Window.is_visible()
-    await Window.wait_for(["visibilitychange"])
+    await Window.wait_for(["visibilitychange", "pageshow"])
+
+    // While this page was in the browser's memory, another may have played its voyage further.
+    if Window.is_visible() { @current = voyage.rejoin(@current, keeping.recall()) }
   }
 }
 

@@ -95,8 +95,9 @@ test "another sea or no voyage starts afresh, against Rufus" {
 test "if what was kept is nonsense, the address's voyage starts at its first reef" {
   set_time_limit(240s)
   tab = reach_kettle_bank()
-  expect tab.stored_keys(:tab) == ["voyage"] and tab.stored_keys(:local).is_empty()
-  tab.store(:tab, "voyage", "worms")
+  expect tab.stored_keys(:tab) == ["visit ?voyage=7", "voyage"]
+  expect tab.stored_keys(:local).is_empty()
+  for name in tab.stored_keys(:tab) { tab.store(:tab, name, "worms") }
   reload(tab)
   expect_a_fresh_start(tab)
   expect dates(tab) == ["4 October", "23 October", "13 October", "2 October"]

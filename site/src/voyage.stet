@@ -210,6 +210,39 @@ pub proof fn a_reload_changes_nothing(before: Voyage, spare: Int) {
   claim after == before or before.round.stage == :sweeping
 }
 
+// The voyage that a page goes on with when the tab comes back to it. `held` is the one that it had.
+pub fn rejoin(held: Voyage, kept: Progress?) -> Voyage {
+  claim never panics
+
+  // It's still the page's own voyage, either as it was left or just as the tab has kept it.
+  claim result.number == held.number and result.sea == held.sea
+  claim result == held or (kept == some(result.progress()) and result.is_on_its_own_reefs())
+
+  // If nobody has played since, even a sweep goes on from where it was.
+  claim if kept == some(held.progress()) { result == held }
+
+  if kept is some(progress)
+      and progress != held.progress()
+      and held.number == progress.number
+      and held.sea == progress.sea
+      and Voyage.resume(progress) is some(resumed) {
+    return resumed
+  }
+
+  held
+}
+
+// However stale a page is, going back to it costs no catch, and gives back no plumb line.
+pub proof fn going_back_changes_nothing(held: Voyage, latest: Voyage) {
+  require held.number == latest.number and held.sea == latest.sea
+  require held.is_on_its_own_reefs() and latest.is_on_its_own_reefs()
+  require Size.of(latest.seconds_studied) is not none
+
+  spec after = rejoin(held, latest.progress())
+  claim after.progress() == latest.progress() and after.round.reef == latest.round.reef
+  claim after.hauls() == latest.hauls() and after.line_lowered_at == latest.line_lowered_at
+}
+
 fn is_rufus_due(leg: Leg, stage: Stage) -> Bool {
   match stage {
     :studying => false
