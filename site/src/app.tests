@@ -1,5 +1,8 @@
-import test_tabs { css, open_tab, role, wait }
-import ./helpers { drag_edge, expect_a_tidy_dialog, open_voyage, sail_past }
+import test_tabs { BrowserTab, css, open_blank_tab, open_tab, role, wait }
+import ./helpers {
+  berths, drag_edge, drawn_tiles, expect_a_tidy_dialog, open_voyage, reef_name, sail_past,
+  wait_for_catch,
+}
 
 with test_tabs
 
@@ -103,4 +106,80 @@ test "random clicks and keys break nothing" {
 test "random clicks and keys break nothing at Grey Atoll" {
   set_time_limit(240s)
   sail_past(3).run_random_steps(40)
+}
+
+// A touch screen, played by one finger. Nothing scrolls it but that finger's swipes, and the page.
+data Phone { tab: BrowserTab, width: F64, height: F64 }
+
+fn open_on_a_phone(width: Int, height: Int) -> Phone {
+  tab = open_blank_tab()
+  tab.add_touch_screen()
+  tab.resize(width, height)
+  tab.visit("/?voyage=7")
+  tab.set_frame_rate(4)
+  wait(500ms)
+  Phone { tab, width: F64(width), height: F64(height) }
+}
+
+fn Phone.page_top(self) -> F64 { @tab.bounding_box(css("main")).y }
+
+// `x` and `y` are on the screen.
+fn Phone.touch(self, x: F64, y: F64, slide: F64 = 0.0) {
+  top = @page_top()
+  @tab.finger_down(css("main"), x, y - top)
+  if slide != 0.0 { @tab.finger_move(css("main"), x, y - top + slide) }
+  @tab.finger_up()
+}
+
+// A thumb needs 20 pixels of room, clear of both the wall and the screen's edge.
+fn Phone.swipe(self, distance: F64) {
+  wall = @tab.bounding_box(css(".wall"))
+  middle = (@width / 2.0, @height / 2.0)
+  spots = [(@width - 20.0, middle.1), (middle.0, 40.0), (middle.0, @height - 40.0)]
+  (x, y) = spots.first_where(((x, y)) => {
+    x > wall.x + wall.width + 20.0 or y < wall.y - 20.0 or y > wall.y + wall.height + 20.0
+  }) else middle
+
+  before = @page_top()
+  @touch(x, y, slide: distance.clamp(10.0 - y, @height - 10.0 - y))
+  expect @page_top() != before
+}
+
+// Swipes until a point of the target is on the screen, and returns where it is then.
+fn Phone.reach(self, target: Str, across: F64, down: F64) -> (F64, F64) {
+  loop {
+    box = @tab.bounding_box(target)
+    y = box.y + down
+    if 10.0 <= y <= @height - 10.0 { return (box.x + across, y) }
+    @swipe(@height / 2.0 - y)
+  }
+}
+
+fn Phone.press(self, target: Str) {
+  box = @tab.bounding_box(target)
+  (x, y) = @reach(target, box.width / 2.0, box.height / 2.0)
+  @touch(x, y)
+  wait(1s)
+}
+
+fn Phone.tap_night(self, night: Int) {
+  tile = drawn_tiles(@tab)[night]
+  (x, y) = @reach(css(".wall"), tile.x, tile.y)
+  @touch(x, y)
+}
+
+test "on a phone on its side, a finger wins a reef, sails on, and gets back up to the help" {
+  set_time_limit(240s)
+  (width, height) = each((802, 293), (568, 280), (667, 305))
+  phone = open_on_a_phone(width, height)
+  phone.press("Launch the canoes")
+  phone.tap_night(1753)
+  wait(4s)
+  phone.press("Drop anchors")
+  wait_for_catch(phone.tab)
+  phone.press("Sail on to Plum Shoals")
+  expect reef_name(phone.tab) == "Plum Shoals Reef 2 of 4"
+  expect phone.tab.texts(css(".total b")) == ["5", "0"]
+  phone.press("How to play")
+  expect phone.tab.is_visible("How to catch the palolo")
 }
