@@ -183,3 +183,61 @@ test "on a phone on its side, a finger wins a reef, sails on, and gets back up t
   phone.press("How to play")
   expect phone.tab.is_visible("How to catch the palolo")
 }
+
+test "on any screen from 320 by 280, a thumb has room to scroll, wherever the wall is" {
+  set_time_limit(240s)
+  tab = open_on_a_phone(320, 280).tab
+  if each(false, true) { tab.click("Sail the open sea") }
+  for width in [320, 400, 480, 568, 860, 861, 1366] {
+    for height in [280, 305, 340, 380, 432, 433, 600, 1024] {
+      tab.resize(width, height)
+      wall = tab.bounding_box(css(".wall"))
+      is_room_beside = F64(width) - wall.x - wall.width >= 44.0
+      is_room_above_or_below = (F64(height) - wall.height) / 2.0 >= 60.0
+      expect is_room_beside or is_room_above_or_below
+      expect not tab.overflows_horizontally(css("html"))
+    }
+  }
+}
+
+fn Phone.turned_to(self, width: Int, height: Int) -> Phone {
+  @tab.resize(width, height)
+  wait(1s)
+  Phone { ..self, width: F64(width), height: F64(height) }
+}
+
+test "one finger scrubs, refolds and tows its way to the tally, however the phone is held" {
+  set_time_limit(480s)
+  var phone = open_on_a_phone(320, 280)
+  tab = phone.tab
+  phone.press("Play a friend")
+  for (width, height) in [(320, 280), (360, 640), (932, 280), (568, 280)] {
+    phone = phone.turned_to(width, height)
+    phone.tap_night(0)
+    expect tab.texts(css(".caption strong")) == ["1 January, year 1"]
+
+    row_length = tab.texts(css(".row-length"))
+    _ = phone.reach(css(".handle"), 5.0, 100.0)
+    tab.finger_down(css(".handle"), 5.0, 100.0)
+    tab.finger_move(css(".wall"), 200.0, 100.0)
+    tab.finger_up()
+    wait(1s)
+    expect tab.texts(css(".row-length")) != row_length
+
+    phone.press("Launch the canoes")
+    for night in [1460, 1824] { phone.tap_night(night) }
+    expect berths(tab) == ["1 January", "31 December"]
+      or berths(tab) == ["31 December", "1 January"]
+    tiles = drawn_tiles(tab)
+    tab.finger_down(css(".wall"), tiles[1824].x, tiles[1824].y)
+    tab.finger_move(css(".wall"), tiles[1600].x, tiles[1600].y)
+    tab.finger_up()
+    expect berths(tab).has("21 May")
+
+    for name in ["Mango", "Taro"] { phone.press("Drop {name}'s anchor") }
+    wait_for_catch(tab)
+    phone.press(css(".coach button"))
+  }
+
+  expect tab.count(css("dialog.tally")) == 1
+}
