@@ -28,3 +28,9 @@ text { fill: var(--faded-ink); font-size: 10px; font-weight: 600; }
 @media (max-width: 560px) {
   text { font-size: 8.5px; }
 }
+
+/* A finger on the wall can't scroll the page. So on a screen that's short enough for the wall to
+   fill, there's room for a thumb beside it, on both sides if that can be spared. */
+@media (max-width: 860px) and (max-height: 27rem) {
+  .wall { margin-inline: clamp(0rem, 100vw - 28rem, 2.5rem) 2.5rem; }
+}
