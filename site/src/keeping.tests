@@ -149,6 +149,38 @@ test "a reload doesn't give the plumb line back, at its own reef or the next" {
   expect tab.is_disabled("Lower the plumb line") and tab.is_visible("is copying the last date")
 }
 
+fn width(tab: BrowserTab) -> Text { tab.texts(css(".row-length"))[0].cut(' ').0 }
+
+fn has_line(tab: BrowserTab) -> Bool { tab.count(css(".plumb")) == 1 }
+
+test "a reload in a race keeps the fold and its plumb line" {
+  set_time_limit(120s)
+  tab = open_voyage()
+  for _ in 0..21 { tab.click("Shorter rows") }
+  tab.click("Launch the canoes")
+  reload(tab)
+  expect width(tab) == "29.5" and has_line(tab) and tab.count(role(:timer)) == 1
+  click_night(tab, 1753)
+  wait(20s)
+  wait_for_catch(tab)
+  expect totals(tab) == ["5", "0"]
+}
+
+test "on the open sea, a reload keeps the fold, and shows the line only once it's lowered" {
+  set_time_limit(120s)
+  tab = open_the_open_sea()
+  for _ in 0..4 { tab.click("Shorter rows") }
+  reload(tab)
+  expect width(tab) == "38.0" and not has_line(tab) and not tab.has_text(css(".coach"), "March")
+  tab.click("Lower the plumb line")
+  reload(tab)
+  expect width(tab) == "31.0" and has_line(tab) and tab.is_visible("They line up!")
+  expect tab.texts(css(".coach strong")) == ["27 March", "21 April"]
+  skip_reef(tab)
+  reload(tab)
+  expect reef_name(tab) == "Squall Reach Reef 2 of 4" and width(tab) == "39.0" and not has_line(tab)
+}
+
 test "Rufus's study goes on after a reload, though changing rival starts it again" {
   set_time_limit(120s)
   tab = open_the_open_sea()
