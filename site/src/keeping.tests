@@ -322,9 +322,10 @@ test "Back doesn't give the plumb line back" {
   expect tab.is_disabled("Lower the plumb line")
 }
 
-// What a player would miss, if leaving the page changed it.
-fn standing(tab: BrowserTab) -> List<Text> {
-  tab.texts(css(".workshop h2, .score, .logbook, .coach button:enabled"))
+// What a player would miss, or would learn, if leaving the page changed it.
+fn standing(tab: BrowserTab) -> (List<Text>, Bool) {
+  sign = ".coach :is(h3, strong:not(.turn), button:enabled)"
+  (tab.texts(css(".workshop > header, .score, .logbook, {sign}")), has_line(tab))
 }
 
 // Makes the next move of a match between friends, whatever stage it's at.
@@ -340,8 +341,6 @@ fn play_on(tab: BrowserTab, luck: Int) {
     for stroke in ["e", "l"] { tab.press(stroke) }
     wait_for_catch(tab)
   }
-
-  wait(1s)
 }
 
 test "however a tab moves among a voyage's pages, each shows it as it was last played" {
@@ -354,10 +353,13 @@ test "however a tab moves among a voyage's pages, each shows it as it was last p
   var page = 2
   for _ in 0..12 {
     play_on(tab, rng.below(2))
+    for _ in 0..rng.below(3) { tab.click(["Shorter rows", "Longer rows"][rng.below(2)]) }
+    wait(1s)
     last_played = standing(tab)
     next = rng.below(3)
     if next == page { reload(tab) } else { travel(tab, next - page) }
     page = next
+    wait(500ms)  // The tiles may be sliding into place.
     expect standing(tab) == last_played
   }
 }
