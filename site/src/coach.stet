@@ -34,7 +34,6 @@ view Studying() {
   // The button is about to be disabled, which would leave nothing with the focus.
   fn lower_line() {
     game.lower_line()
-    folding.fold_to_the_month()
     Window.focus("wall")
   }
 

@@ -1,6 +1,5 @@
 // How the wall is folded, and how its tiles travel to a new fold.
 import page
-import ./atlas
 import ./fold { Fold }
 import ./game
 import ./layout { Layout }
@@ -9,8 +8,8 @@ import ./layout { Layout }
 const rattle_time = 260.0
 
 // `chosen` is where the edge has been put, and `shown` glides after it.
-pub var chosen: Fold = atlas.opening_fold(game.reef)
-var shown: Fold = atlas.opening_fold(game.reef)
+pub live chosen: Fold = game.current.wall_fold()
+var shown: Fold = game.current.wall_fold()
 
 // How hard the tiles are shaking, from 0 to 1, and the time by which they shake.
 pub var rattle = 0.0
@@ -33,29 +32,16 @@ pub live is_lined_up = @plumb_line is not none
 pub fn grab() { @grabbed_at = @chosen }
 
 // `pixels` is the whole distance since the edge was grabbed.
-pub fn drag(pixels: Int) { pull_to(@grabbed_at + @layout.slivers_in(F64(pixels))) }
+pub fn drag(pixels: Int) { game.refold(@grabbed_at + @layout.slivers_in(F64(pixels))) }
 
-pub fn widen() { pull_to(@chosen + fold.step) }
+pub fn widen() { game.refold(@chosen + fold.step) }
 
-pub fn narrow() { pull_to(@chosen - fold.step) }
+pub fn narrow() { game.refold(@chosen - fold.step) }
 
-pub fn fold_to_the_month() { pull_to(game.reef.month()) }
+task skip_the_glide {
+  restart on @chosen
 
-fn pull_to(wanted: Int) {
-  @chosen = fold.settle(wanted, game.reef.month())
   if Window.matches_media("(prefers-reduced-motion: reduce)") { @shown = @chosen }
-}
-
-task scramble {
-  restart on game.reef
-
-  pull_to(atlas.opening_fold(game.reef))
-}
-
-task show_the_line {
-  run while game.sea == :open and game.stage == :landed
-
-  fold_to_the_month()
 }
 
 task glide {

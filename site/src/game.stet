@@ -38,6 +38,8 @@ fn random_number() -> Int { Random.below(1_000_000) }
 
 pub fn examine(night: Night) { @current.examine(night) }
 
+pub fn refold(wanted: Int) { @current.refold(wanted) }
+
 pub fn lower_line() { @current.lower_line() }
 
 pub fn launch() { @current.launch() }
@@ -59,10 +61,13 @@ pub fn drop_anchors() { @current.drop_anchors() }
 
 pub fn sail_on() { @current.sail_on() }
 
-// Reefs that haven't been raced on are kept, since they may have come from a link.
+// Reefs that haven't been raced on are kept, since they may have come from a link. So is their
+// fold.
 pub fn start_over(rival: Rival, next_sea: Sea) {
-  @current =
+  var next =
     Voyage(if @has_begun { random_number() } else { @current.number }, rival, sea: next_sea)
+  if next.round.reef == @reef { next.refold(@current.wall_fold()) }
+  @current = next
 }
 
 pub fn set_paused(should_pause: Bool) { @is_paused = should_pause }

@@ -181,6 +181,16 @@ test "on the open sea, a reload keeps the fold, and shows the line only once it'
   expect reef_name(tab) == "Squall Reach Reef 2 of 4" and width(tab) == "39.0" and not has_line(tab)
 }
 
+test "changing rival keeps the fold of the same reef, and changing seas doesn't" {
+  set_time_limit(120s)
+  tab = open_voyage()
+  for button in ["Shorter rows", "Play a friend"] { tab.click(button) }
+  reload(tab)
+  expect width(tab) == "39.5"
+  tab.click("Sail the open sea")
+  expect width(tab) == "40.0"
+}
+
 test "Rufus's study goes on after a reload, though changing rival starts it again" {
   set_time_limit(120s)
   tab = open_the_open_sea()
@@ -250,6 +260,15 @@ test "the marks that were examined stay known, and no others become so" {
   reload(tab)
   expect [".glimmer", ".jellyfish", ".rising"].map(kind => tab.count(css(kind))) == [6, 1, 1]
   expect dates(tab) == ["27 June"]
+}
+
+test "a save from before folds were kept opens at its reef's width, or the month after a catch" {
+  set_time_limit(120s)
+  studying = open_with(at_the_sound)
+  expect width(studying) == "39.0" and not has_line(studying)
+  landed =
+    open_with(at_the_sound.replace(`"studying","canoes":{}`, `"landed","canoes":{"taro":1500}`))
+  expect has_line(landed)
 }
 
 test "what's kept is dropped if it's cut short, or if it breaks a rule" {

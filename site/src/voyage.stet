@@ -3,6 +3,7 @@ import json { Json }
 import random
 import ./atlas { Leg }
 import ./calendar { NextYearNight, Night }
+import ./fold { Fold }
 import ./neighbor { Hunch }
 import ./open_sea
 import ./reading { Way }
@@ -34,6 +35,8 @@ pub type Voyage {
   pub readonly line_lowered_at: Leg? = none,
   earlier_hauls: List<Haul> = [],
   seconds_studied: Int = 0,
+  // This is none while the wall is as the game folded it.
+  refolded_to: Fold? = none,
 }
   // Each reef that's been left behind has one haul, in the order of sailing.
   claim @earlier_hauls.size == Int(@leg)
@@ -60,6 +63,12 @@ pub type Voyage {
   claim @seconds_studied >= 0
   claim every method except [sail_on, pass_second, study] {
     @seconds_studied == old @seconds_studied
+  }
+  // The wall's edge is where it can rest, and only a player, the line, a catch or a new reef moves
+  // it.
+  claim if @refolded_to is some(width) { fold.settle(width, @round.reef.month()) == width }
+  claim every method except [refold, lower_line, pass_night, sail_on] {
+    @wall_fold() == (old self).wall_fold()
   }
   // Each part of a voyage is changed only by the methods whose job that is.
   claim every method {
@@ -101,6 +110,7 @@ pub fn Voyage.new(number: Int, rival: Rival, sea: Sea = :calm) -> Voyage {
   claim result.line_lowered_at is none
   claim result.hauls().is_empty() and result.round.stage == :studying
   claim result.round.reef == reef_for(number, sea, :home) and result.is_on_its_own_reefs()
+  claim result.wall_fold() == atlas.opening_fold(result.round.reef)
 
   Voyage { number, rival, sea, round: round_for(number, sea, :home) }
 }
@@ -130,6 +140,7 @@ pub data Progress {
   play: Play,
   line_lowered_at: Leg?,
   seconds_studied: Int,
+  refolded_to: Fold? = none,
 }
 
 pub Progress is Json { is_saved = true }
@@ -143,6 +154,7 @@ pub fn Voyage.progress(self) -> Progress {
     play: @round.play(),
     line_lowered_at: @line_lowered_at,
     seconds_studied: @seconds_studied,
+    refolded_to: @refolded_to,
   }
 }
 
@@ -151,7 +163,17 @@ fn Voyage.resume(kept: Progress) -> Voyage? {
   claim never panics
   claim if result is some(resumed) { resumed.progress() == kept and resumed.is_on_its_own_reefs() }
 
-  Progress { number, rival, sea, left_behind, play, line_lowered_at, seconds_studied } = kept
+  Progress {
+    number,
+    rival,
+    sea,
+    left_behind,
+    play,
+    line_lowered_at,
+    seconds_studied,
+    refolded_to,
+  } = kept
+
   leg = try Leg.all.get(left_behind.size)
   if line_lowered_at is some(lowered) and (sea == :calm or Int(lowered) > Int(leg)) { return none }
   if play.stage is :racing(seconds_left) and seconds_left > leg.seconds { return none }
@@ -161,6 +183,10 @@ fn Voyage.resume(kept: Progress) -> Voyage? {
   has_line = sea == :calm or line_lowered_at == leg
   resumed = try Round.resume(reef_for(number, sea, leg), has_line, play)
   if rival == :neighbor and (play.canoes.at(:taro) is not none) != is_rufus_due(leg, play.stage) {
+    return none
+  }
+
+  if refolded_to is some(width) and fold.settle(width, resumed.reef.month()) != width {
     return none
   }
 
@@ -177,6 +203,7 @@ fn Voyage.resume(kept: Progress) -> Voyage? {
     line_lowered_at,
     earlier_hauls,
     seconds_studied,
+    refolded_to,
   }
 }
 
@@ -207,6 +234,8 @@ pub proof fn a_reload_changes_nothing(before: Voyage, spare: Int) {
   spec after = arrive(before.number, before.sea, before.progress(), spare)
   claim after.leg == before.leg and after.round.reef == before.round.reef
   claim after.hauls() == before.hauls() and after.progress() == before.progress()
+  claim after.wall_fold() == before.wall_fold()
+  claim after.round.evidence() == before.round.evidence()
   claim after == before or before.round.stage == :sweeping
 }
 
@@ -241,6 +270,7 @@ pub proof fn going_back_changes_nothing(held: Voyage, latest: Voyage) {
   spec after = rejoin(held, latest.progress())
   claim after.progress() == latest.progress() and after.round.reef == latest.round.reef
   claim after.hauls() == latest.hauls() and after.line_lowered_at == latest.line_lowered_at
+  claim after.wall_fold() == latest.wall_fold()
 }
 
 fn is_rufus_due(leg: Leg, stage: Stage) -> Bool {
@@ -329,6 +359,22 @@ pub fn Voyage.next_leg(self) -> Leg? { Leg.all.get(Int(@leg) + 1) }
 
 pub fn Voyage.is_steered_by_hand(self, side: Side) -> Bool { side == :mango or @rival == :friend }
 
+// On the open sea, the plumb line and the catch each fold the wall to the month.
+pub fn Voyage.wall_fold(self) -> Fold {
+  if @refolded_to is some(width) { return width }
+  is_given_away = @sea == :open and (@round.has_line or @round.stage == :landed)
+  if is_given_away { @round.reef.month() } else { atlas.opening_fold(@round.reef) }
+}
+
+// Pulls the wall's edge to `wanted`, which tells nothing and changes nothing else.
+pub fn Voyage.refold(edit self, wanted: Int) {
+  claim never panics
+  claim @wall_fold() == fold.settle(wanted, @round.reef.month()) and @round == old @round
+
+  proof fold.stays_at_rest(wanted, @round.reef.month())
+  @refolded_to = fold.settle(wanted, @round.reef.month())
+}
+
 pub fn Voyage.can_lower_line(self) -> Bool {
   @sea == :open and @line_lowered_at is none and @round.stage == :studying
 }
@@ -338,7 +384,7 @@ pub fn Voyage.lower_line(edit self) {
   spec is_ready =
     old @sea == :open and old @line_lowered_at is none and old @round.stage == :studying
   claim if is_ready {
-    @round.has_line and @round.stage == :studying
+    @round.has_line and @round.stage == :studying and @wall_fold() == @round.reef.month()
   } else {
     identical(self, old self)
   }
@@ -346,6 +392,7 @@ pub fn Voyage.lower_line(edit self) {
   if not @can_lower_line() { return }
   @round.lower_line()
   @line_lowered_at = @leg
+  @refolded_to = none
 }
 
 pub fn Voyage.examine(edit self, night: Night) {
@@ -433,7 +480,17 @@ pub fn Voyage.pass_night(edit self) {
       }
   }
 
+  // Only a catch on the open sea folds the wall.
+  claim @wall_fold()
+    == if @sea == :open and old @round.stage != :landed and @round.stage == :landed {
+      @round.reef.month()
+    } else {
+      (old self).wall_fold()
+    }
+
+  if @round.stage != :sweeping { return }
   @round.pass_night()
+  if @sea == :open and @round.stage == :landed { @refolded_to = none }
 }
 
 pub fn Voyage.pass_second(edit self) {
@@ -535,6 +592,7 @@ pub fn Voyage.sail_on(edit self) {
     @round.reef == reef_for(@number, @sea, @leg)
       and @round.examined.is_empty()
       and @seconds_studied == 0
+      and @wall_fold() == atlas.opening_fold(@round.reef)
   }
 
   haul = @haul() else return
@@ -543,4 +601,5 @@ pub fn Voyage.sail_on(edit self) {
   @leg = next
   @round = round_for(@number, @sea, next)
   @seconds_studied = 0
+  @refolded_to = none
 }

@@ -139,12 +139,13 @@ test "neither the study nor the line of one reef helps him at the next" {
   expect voyage.way() == :copying and voyage.rufus_after(0) == "10 June"
 }
 
-type Move = study | examine | lower_line | launch | park(Side) | drop_anchor(Side) | finish
+type Move = study | examine | refold | lower_line | launch | park(Side) | drop_anchor(Side) | finish
 
 fn Voyage.make(edit self, move: Move, luck: u8) {
   match move {
     :study => @pass_seconds(luck % 8)
     :examine => @examine(@round.marks()[luck % @round.marks().size])
+    :refold => @refold(fold.narrowest + 77 * Int(luck))
     :lower_line => @lower_line()
     :launch => @launch()
     :park(side) => @park(side, @round.reef.next_rising() - luck % 4)
@@ -193,6 +194,7 @@ test "progress that breaks a rule is refused" {
     Progress { ..fair, left_behind: List.filled(4, Canoes()) },
     Progress { ..fair, line_lowered_at: :second },
     Progress { ..fair, line_lowered_at: :home, sea: :calm },
+    Progress { ..fair, refolded_to: fold.widest - 1 },
     Progress { ..fair, seconds_studied: -1 },
     Progress { ..fair, seconds_studied: Int.max_value() },
     Progress { ..fair, play: Play { ..fair.play, stage: :racing(0) } },
