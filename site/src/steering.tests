@@ -198,3 +198,19 @@ test "changing rivals in the middle of a race asks first, and stops the clock me
   tab.click("Start over")
   expect tab.texts(css(".score strong")) == ["You", "Rufus"] and tab.is_visible("Launch the canoes")
 }
+
+test "friends paddle and anchor with Shift held, and after Tab has moved the focus to the edge" {
+  set_time_limit(120s)
+  tab = race_a_friend()
+  for night in [1750, 1760] { click_night(tab, night) }
+  tab.key_down("shift")
+  for key in ["right", "d"] { tab.press(key) }
+  tab.key_up("shift")
+  expect berths(tab) == ["19 October", "29 October"]
+  tab.press("tab")
+  expect tab.is_focused(css(".handle"))
+  tab.press("right")
+  expect berths(tab) == ["19 October", "30 October"] and tab.is_visible("40.0 nights a row")
+  tab.press("shift+l")
+  expect tab.is_disabled("Drop Taro's anchor") and tab.is_enabled("Drop Mango's anchor")
+}
