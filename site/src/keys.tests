@@ -41,3 +41,29 @@ test "Latin letters go by letter wherever they are, and nothing else goes by pos
     for key in ["z", "é", "ğ", "ı", ".", "€", "Dead", ""] { expect meaning(key, code) is none }
   }
 }
+
+test "between friends, a key means the same with Shift held, whatever it then types" {
+  typed = each(
+    ["W", "A", "S", "D", "E", "L"],
+    ["Ц", "Ф", "Ы", "В", "У", "Д"],                              // Russian
+    ["Dead", "Α", "Σ", "Δ", "Ε", "Λ"],                           // Greek
+    ["\u{064b}", "\u{0650}", "\u{064d}", "]", "\u{064f}", "/"],  // Arabic
+    ["\"", "ฤ", "ฆ", "ฏ", "ฎ", "ศ"],                             // Thai
+  )
+  for i, code in positions {
+    press = KeyEvent { key: typed[i], code, shift: true }
+    expect move_for(press, :friend) == moves[i] and move_for(press, :neighbor) is none
+    for chord in [
+      KeyEvent { ..press, ctrl: true },
+      KeyEvent { ..press, alt: true },
+      KeyEvent { ..press, meta: true },
+    ] {
+      expect move_for(chord, :friend) is none
+    }
+  }
+}
+
+test "Shift gives no meaning to Dvorak's punctuation, or to a Latin letter that has none" {
+  (key, code) = each(("<", "KeyW"), (">", "KeyE"), ("Q", "KeyA"), ("É", "KeyW"))
+  expect move_for(KeyEvent { key, code, shift: true }, :friend) is none
+}

@@ -214,3 +214,30 @@ test "friends paddle and anchor with Shift held, and after Tab has moved the foc
   tab.press("shift+l")
   expect tab.is_disabled("Drop Taro's anchor") and tab.is_enabled("Drop Mango's anchor")
 }
+
+test "friends' keys paddle and do nothing else, at every stop of Tab, with Shift or without" {
+  set_time_limit(240s)
+  tab = race_a_friend()
+  for night in [1600, 1700] { click_night(tab, night) }
+  tab.resize(360, 500)
+  if each(false, true) { tab.key_down("shift") }
+
+  // This is once round the page, and a little more.
+  for _ in 0..18 {
+    tab.press("tab")
+    (wall, focused) = (tab.bounding_box(css(".wall")), tab.texts(css(":focus")))
+    expect_keys_to_paddle(tab)
+    for key in ["down", "right", "ctrl+d", "alt+d", "meta+d", "ctrl+right"] { tab.press(key) }
+    expect berths(tab) == ["21 May", "9 October"] and tab.is_visible("40.0 nights a row")
+    expect tab.bounding_box(css(".wall")) == wall and tab.texts(css(":focus")) == focused
+    for key in ["up", "left"] { tab.press(key) }
+  }
+}
+
+test "against Rufus, Shift still stops a key, and the edge still takes the arrows" {
+  set_time_limit(120s)
+  tab = open_voyage()
+  tab.click("Launch the canoes")
+  for key in ["d", "shift+d", "shift+right", "tab", "right"] { tab.press(key) }
+  expect berths(tab)[0] == "3 July" and tab.is_visible("40.5 nights a row")
+}
