@@ -15,7 +15,7 @@ pub view Edge() {
   live step_pixels = folding.layout.x_of(fold.step) - folding.layout.x_of(0)
 
   // The arrow keys also paddle a canoe. So the edge keeps them to itself while it has the focus,
-  // and hands the focus back after a drag in the middle of a race.
+  // unless friends are racing, and hands the focus back after a drag in the middle of a race.
   <div
     class="edge"
     style.left="{folding.layout.right_edge()}px"
@@ -38,7 +38,7 @@ pub view Edge() {
       }
       on.move={folding.drag(value)}
       on.release={@is_held = false}
-      // A divider that's held lets no key past it, so the racers' keys are passed on from here.
+      // A divider that's held lets no key past it, so the racer's keys are passed on from here.
       on.keydown={if @is_held { keys.press(event) }}
     />
     if game.stage is :racing(seconds_left) {

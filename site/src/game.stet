@@ -72,7 +72,7 @@ pub fn start_over(rival: Rival, next_sea: Sea) {
 
 pub fn set_paused(should_pause: Bool) { @is_paused = should_pause }
 
-fn is_clock_stopped() -> Bool { @is_paused or @is_hidden }
+pub fn is_clock_stopped() -> Bool { @is_paused or @is_hidden }
 
 task name_the_voyage {
   // Back can change the address without loading the page, if a fragment was added to it.

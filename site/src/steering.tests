@@ -222,16 +222,28 @@ test "friends' keys paddle and do nothing else, at every stop of Tab, with Shift
   tab.resize(360, 500)
   if each(false, true) { tab.key_down("shift") }
 
+  // The wall's own text is the date under its cursor.
+  control = css(":focus:not(#wall)")
+
   // This is once round the page, and a little more.
   for _ in 0..18 {
     tab.press("tab")
-    (wall, focused) = (tab.bounding_box(css(".wall")), tab.texts(css(":focus")))
+    (wall, focused) = (tab.bounding_box(css(".wall")), tab.texts(control))
     expect_keys_to_paddle(tab)
     for key in ["down", "right", "ctrl+d", "alt+d", "meta+d", "ctrl+right"] { tab.press(key) }
     expect berths(tab) == ["21 May", "9 October"] and tab.is_visible("40.0 nights a row")
-    expect tab.bounding_box(css(".wall")) == wall and tab.texts(css(":focus")) == focused
+    expect tab.bounding_box(css(".wall")) == wall and tab.texts(control) == focused
     for key in ["up", "left"] { tab.press(key) }
   }
+}
+
+test "Taro's keys work after Mango's has disabled the button that has the focus" {
+  set_time_limit(120s)
+  tab = race_a_friend()
+  tab.press("d")
+  tab.press_in("Drop Mango's anchor", "e")
+  tab.press("right")
+  expect berths(tab) == ["3 July", "4 July"] and tab.is_disabled("Drop Mango's anchor")
 }
 
 test "against Rufus, Shift still stops a key, and the edge still takes the arrows" {
