@@ -1,6 +1,7 @@
-import test_tabs { css, wait }
+import test_tabs { css, open_blank_tab, role, wait }
 import ./helpers {
-  click_night, drag_edge, open_the_open_sea, open_voyage, point_at_night, race_to, sail_past,
+  berths, click_night, drag_edge, open_the_open_sea, open_voyage, point_at_night, race_to,
+  sail_past,
 }
 
 with test_tabs, Speaker = FakeSpeaker {}
@@ -84,4 +85,25 @@ test "a first drag by finger saves up no clatter, and there's sound once the fin
   tab.finger_up()
   point_at_night(tab, 0)
   expect listen(() => point_at_night(tab, 660)).size == 8
+}
+
+test "with storage full, Mute silences the game without a word, and covers no tile" {
+  set_time_limit(120s)
+  tab = open_blank_tab()
+  tab.set_storage_full(true)
+  tab.visit("/?voyage=7")
+  tab.click("Mute")
+  wait(1s)
+  expect tab.texts(role(:alert)).all(text => text.is_empty())
+  tab.click("Launch the canoes")
+  click_night(tab, 1753)
+  expect berths(tab)[0] == "21 October" and Speaker.play.calls.size == 0
+}
+
+test "with working storage, Mute outlasts the tab" {
+  set_time_limit(120s)
+  tab = open_voyage()
+  tab.click("Mute")
+  tab.close()
+  expect open_voyage().attribute("Mute", "aria-pressed") == "true"
 }
