@@ -382,3 +382,30 @@ test "however a tab moves among a voyage's pages, each shows it as it was last p
     expect standing(tab) == last_played
   }
 }
+
+test "whatever the browser has kept, and whenever it fills up, no button brings up a warning" {
+  set_time_limit(240s)
+  tab = open_blank_tab()
+  kept = each("true", "false", "worms")
+  tab.store(:local, "muted", kept)
+  for name in ["voyage", "visit ?voyage=7"] { tab.store(:tab, name, kept) }
+  tab.set_storage_full(each(false, true))
+  tab.visit("/?voyage=7")
+  tab.set_frame_rate(4)
+  tab.set_storage_full(true)
+  for button in [
+    "Shorter rows", "Play a friend", "Sail the open sea", "Lower the plumb line", "How to play",
+    "To the reef", "Launch the canoes", "Play Rufus", "Start over", "Mute",
+  ] {
+    tab.click(button)
+    wait(1s)
+    expect tab.texts(role(:alert)).all(text => text.is_empty())
+  }
+
+  // Mute holds while the page is open, though it couldn't be saved.
+  tab.hide()
+  tab.show()
+  expect tab.attribute("Mute", "aria-pressed") == (if kept == "true" { "false" } else { "true" })
+  tab.reload()
+  expect tab.browser_messages().is_empty()
+}
