@@ -5,7 +5,8 @@ import ./game
 import ./scrubbing
 import ./speaker { Note, Speaker }
 
-live muting = storage.slot("muted", false)
+// If it can't be saved, it lasts until a reload. A notice would cover the game.
+live muting = storage.slot("muted", false, shows_notice: false)
 pub live is_muted = @muting.value
 
 pub fn toggle() { @muting.set(not @is_muted) }

@@ -12,8 +12,11 @@ task take_over_the_voyage {
   if not window.supports("navigation") { return }
   visit = window.navigation.entries().first()?.key else return
 
+  // A browser that refuses storage may refuse this too, and then there's no save to be stale.
+  channel = BroadcastChannel(visit) catch _ { return }
+
   // Chromium drops a page from its memory rather than wake it for a message.
-  BroadcastChannel(visit).on_message(_ => {})
+  channel.on_message(_ => {})
   key = "visit {game.link}"
   if Storage.get(:tab, key) is some(other) and other != visit {
     BroadcastChannel(other).post_message(none)
