@@ -1,7 +1,7 @@
 import test_tabs { BrowserTab, css, open_blank_tab, open_tab, role, wait }
 import ./helpers {
-  berths, drag_edge, drawn_tiles, expect_a_tidy_dialog, open_voyage, reef_name, sail_past,
-  wait_for_catch,
+  berths, drag_edge, expect_a_tidy_dialog, open_voyage, reef_name, sail_past, slide_to_night,
+  tile_of, touch_night, wait_for_catch,
 }
 
 with test_tabs
@@ -162,8 +162,8 @@ fn Phone.press(self, target: Str) {
   wait(1s)
 }
 
-fn Phone.tap_night(self, night: Int) {
-  tile = drawn_tiles(@tab)[night]
+fn Phone.tap_night(self, date: Str) {
+  tile = tile_of(@tab, date)
   (x, y) = @reach(css(".wall"), tile.x, tile.y)
   @touch(x, y)
 }
@@ -173,7 +173,7 @@ test "on a phone on its side, a finger wins a reef, sails on, and gets back up t
   (width, height) = each((802, 293), (568, 280), (667, 305))
   phone = open_on_a_phone(width, height)
   phone.press("Launch the canoes")
-  phone.tap_night(1753)
+  phone.tap_night("21 October")
   wait(4s)
   phone.press("Drop anchors")
   wait_for_catch(phone.tab)
@@ -213,7 +213,7 @@ test "one finger scrubs, refolds and tows its way to the tally, however the phon
   phone.press("Play a friend")
   for (width, height) in [(320, 280), (360, 640), (932, 280), (568, 280)] {
     phone = phone.turned_to(width, height)
-    phone.tap_night(0)
+    phone.tap_night("1 January, year 1")
     expect tab.texts(css(".caption strong")) == ["1 January, year 1"]
 
     row_length = tab.texts(css(".row-length"))
@@ -225,12 +225,11 @@ test "one finger scrubs, refolds and tows its way to the tally, however the phon
     expect tab.texts(css(".row-length")) != row_length
 
     phone.press("Launch the canoes")
-    for night in [1460, 1824] { phone.tap_night(night) }
+    for date in ["1 January", "31 December"] { phone.tap_night(date) }
     expect berths(tab) == ["1 January", "31 December"]
       or berths(tab) == ["31 December", "1 January"]
-    tiles = drawn_tiles(tab)
-    tab.finger_down(css(".wall"), tiles[1824].x, tiles[1824].y)
-    tab.finger_move(css(".wall"), tiles[1600].x, tiles[1600].y)
+    touch_night(tab, "31 December")
+    slide_to_night(tab, "21 May")
     tab.finger_up()
     expect berths(tab).has("21 May")
 

@@ -1,9 +1,10 @@
 import test_tabs { BrowserTab, css, open_blank_tab, role, wait }
 import ./helpers {
   berths, click_night, drag_edge, drawn_tiles, open_voyage, point_at_night, point_at_sail,
-  race_a_friend, race_a_friend_at_the_month, race_to, spot_under_the_line, tile_under,
-  wait_for_catch,
+  race_a_friend, race_a_friend_at_the_month, race_to, slide_to_night, spot_under_the_line,
+  tile_under, touch_night, wait_for_catch,
 }
+import ./nights { night_of }
 
 with test_tabs
 
@@ -17,7 +18,7 @@ test "doing just what the sign says wins five buckets" {
   expect tab.texts(css(".coach strong")) == ["2 October", "23 October"]
 
   // These are next year's tiles between those dates.
-  tiles = drawn_tiles(tab)[1460 + 274..=1460 + 295]
+  tiles = drawn_tiles(tab)[night_of("2 October")..=night_of("23 October")]
   bob = tab.bounding_box(css(".bob"))
   line = bob.x + bob.width / 2.0 - tab.bounding_box(css("#wall")).x
   nearest = tiles.min_by(tile => (tile.x - line).abs().ordered_bits()) else panic("no tiles")
@@ -79,22 +80,22 @@ test "the sign's advice wins on every reef of a voyage, by mouse or by a finger 
 test "time glazes the tiles as far as the rising, and a poor guess loses" {
   set_time_limit(120s)
   tab = open_voyage()
-  race_to(tab, 1500)
+  race_to(tab, "10 February")
   tiles = drawn_tiles(tab)
   expect tab.is_visible("Rufus fills 1 bucket!")
-  expect tiles.find_where(tile => tile.lightness > 80.0) == 1754
-  expect tile_under(tab, tiles, ".rising:nth-child(5)") == 1753
-  click_night(tab, 1600)
-  expect own_canoe(tab) == 1500 and tab.count(css(".swarm")) == 1
+  expect tiles.find_where(tile => tile.lightness > 80.0) == night_of("22 October")
+  expect tile_under(tab, tiles, ".rising:nth-child(5)") == night_of("21 October")
+  click_night(tab, "21 May")
+  expect own_canoe(tab) == night_of("10 February") and tab.count(css(".swarm")) == 1
 }
 
 test "a canoe can't be parked before the launch, or in the past" {
   set_time_limit(120s)
   tab = open_voyage()
-  click_night(tab, 1753)
+  click_night(tab, "21 October")
   tab.click("Launch the canoes")
-  click_night(tab, 1459)
-  point_at_night(tab, 1753)
+  click_night(tab, "31 December, year 4")
+  point_at_night(tab, "21 October")
   wait(5s)
   expect tab.count(css(".canoe.side-mango")) == 0 and tab.is_disabled("Drop anchors")
 }
@@ -103,42 +104,42 @@ test "a canoe follows a drag, until time runs out" {
   set_time_limit(120s)
   tab = open_voyage()
   tab.click("Launch the canoes")
-  point_at_night(tab, 1600)
+  point_at_night(tab, "21 May")
   tab.pointer_down()
-  point_at_night(tab, 1700)
+  point_at_night(tab, "29 August")
   wait(19500ms)
   expect tab.texts(role(:timer)) == ["1"]
   wait(1s)
-  point_at_night(tab, 1753)
-  expect own_canoe(tab) == 1700
+  point_at_night(tab, "21 October")
+  expect own_canoe(tab) == night_of("29 August")
 }
 
 test "the keys and the buttons nudge a canoe, but not off the wall" {
   set_time_limit(120s)
   tab = open_voyage()
   tab.click("Launch the canoes")
-  click_night(tab, 1823)
+  click_night(tab, "30 December")
   for key in ["right", "right", "down", "up"] { tab.press(key) }
   tab.click("A night earlier")
   tab.press("left")
-  expect own_canoe(tab) == 1782
+  expect own_canoe(tab) == night_of("19 November")
 }
 
 test "refolding in the middle of a race leaves a canoe on its night" {
   set_time_limit(120s)
   tab = open_voyage()
   tab.click("Launch the canoes")
-  click_night(tab, 1700)
+  click_night(tab, "29 August")
   drag_edge(tab, -6.0)
   tab.pointer_up()
   tab.press("right")
-  expect own_canoe(tab) == 1701 and tab.is_visible("34.0 nights a row")
+  expect own_canoe(tab) == night_of("30 August") and tab.is_visible("34.0 nights a row")
   tab.press_in(css(".handle"), "right")
   wait(2s)
-  expect own_canoe(tab) == 1701 and tab.is_visible("34.5 nights a row")
+  expect own_canoe(tab) == night_of("30 August") and tab.is_visible("34.5 nights a row")
   tab.press("right")
   wait(2s)
-  expect own_canoe(tab) == 1701 and tab.is_visible("35.0 nights a row")
+  expect own_canoe(tab) == night_of("30 August") and tab.is_visible("35.0 nights a row")
 }
 
 test "the clock waits while the tab is hidden" {
@@ -155,7 +156,7 @@ test "Mango's anchor holds her canoe, and the race goes on until Taro drops his"
   set_time_limit(120s)
   tab = race_a_friend_at_the_month()
   is_by_key = each(false, true)
-  click_night(tab, 1700)
+  click_night(tab, "29 August")
   if is_by_key { tab.press("e") } else { tab.click("Drop Mango's anchor") }
   tab.press("right")
   wait(1500ms)
@@ -167,10 +168,10 @@ test "Mango's anchor holds her canoe, and the race goes on until Taro drops his"
 
   point_at_sail(tab, :mango)
   tab.pointer_down()
-  point_at_night(tab, 1753)
+  point_at_night(tab, "21 October")
   tab.pointer_up()
   expect berths(tab) == ["29 August", "3 July"]
-  click_night(tab, 1754)
+  click_night(tab, "22 October")
   expect berths(tab) == ["29 August", "22 October"]
   if is_by_key { tab.press("l") } else { tab.click("Drop Taro's anchor") }
   expect tab.is_visible("Time sweeps forward…")
@@ -188,8 +189,8 @@ test "an anchor waits for its canoe and the clock, and a canoe scores without on
   set_time_limit(120s)
   tab = race_a_friend_at_the_month()
   tab.press("l")
-  click_night(tab, 1750)
-  click_night(tab, 1756)
+  click_night(tab, "18 October")
+  click_night(tab, "24 October")
   tab.click("How to play")
   for key in ["e", "l", "escape"] { tab.press(key) }
   expect tab.is_enabled("Drop Mango's anchor") and tab.is_enabled("Drop Taro's anchor")
@@ -204,16 +205,16 @@ test "an anchor waits for its canoe and the clock, and a canoe scores without on
 test "an anchor stops a tow, and sends taps and the arrow buttons to the other friend" {
   set_time_limit(120s)
   tab = race_a_friend()
-  click_night(tab, 1700)
-  point_at_night(tab, 1753)
+  click_night(tab, "29 August")
+  point_at_night(tab, "21 October")
   tab.pointer_down()
   tab.press("l")
-  point_at_night(tab, 1600)
+  point_at_night(tab, "21 May")
   tab.pointer_up()
   expect berths(tab) == ["29 August", "21 October"] and tab.texts(css(".turn")) == ["Mango"]
   tab.click("A night later")
   expect berths(tab) == ["30 August", "21 October"]
-  click_night(tab, 1600)
+  click_night(tab, "21 May")
   expect berths(tab) == ["21 May", "21 October"]
 }
 
@@ -230,16 +231,15 @@ test "just the anchored canoe shows an anchor, on the wall and in the lagoon" {
 test "a finger drops Mango's anchor while another is towing Taro" {
   set_time_limit(120s)
   tab = race_a_friend()
-  click_night(tab, 1700)
-  tiles = drawn_tiles(tab)
-  tab.finger_down(css(".wall"), tiles[1600].x, tiles[1600].y, finger: 1)
+  click_night(tab, "29 August")
+  touch_night(tab, "21 May", finger: 1)
   tab.finger_down("Drop Mango's anchor", 20.0, 10.0, finger: 2)
   tab.finger_move("Drop Mango's anchor", 20.0, -30.0, finger: 2)
   tab.finger_up(finger: 2)
   expect tab.is_enabled("Drop Mango's anchor")  // She slid off it.
   tab.finger_down("Drop Mango's anchor", 20.0, 10.0, finger: 2)
   tab.finger_up(finger: 2)
-  tab.finger_move(css(".wall"), tiles[1753].x, tiles[1753].y, finger: 1)
+  slide_to_night(tab, "21 October", finger: 1)
   expect tab.is_disabled("Drop Mango's anchor") and berths(tab) == ["29 August", "21 October"]
 }
 
@@ -274,10 +274,10 @@ test "against Rufus, one press drops both anchors, and the friends' keys drop no
   set_time_limit(120s)
   tab = open_voyage()
   tab.click("Launch the canoes")
-  click_night(tab, 1752)
+  click_night(tab, "20 October")
   wait(4500ms)
   for key in ["e", "l"] { tab.press(key) }
-  click_night(tab, 1753)
+  click_night(tab, "21 October")
   tab.click("Drop anchors")
   expect tab.is_visible("Time sweeps forward…")
   wait_for_catch(tab)

@@ -35,7 +35,7 @@ test "Bare Passage's risings line up at one width, and nothing remarks on it" {
 test "the catch folds the wall to the month and shows the line, without using it up" {
   set_time_limit(120s)
   tab = open_the_open_sea()
-  race_to(tab, 1552)
+  race_to(tab, "3 April")
   wait(2s)
   expect tab.is_visible("31.0 nights a row") and tab.count(css(".plumb")) == 1
   tab.click("Sail on to Squall Reach")

@@ -1,9 +1,10 @@
 // What the page tests share. Most play voyage 7, and they read the wall back from its drawing.
 import test_tabs { BrowserTab, becomes_true, css, open_tab, role, wait }
-import ./calendar { day_name }
+import ./nights { night_of, nights_of }
 import ./scoring { Side }
 
-pub const home_risings = [276, 660, 1015, 1369]
+pub const home_risings =
+  nights_of(["4 October, year 1", "23 October, year 2", "13 October, year 3", "2 October, year 4"])
 
 pub const any_mark = ":is(.glimmer, .jellyfish, .rising)"
 
@@ -41,15 +42,28 @@ pub fn drag_edge(tab: BrowserTab, nights: F64) {
   wait(2s)
 }
 
-pub fn point_at_night(tab: BrowserTab, night: Int) {
-  tile = drawn_tiles(tab)[night]
+pub fn tile_of(tab: BrowserTab, date: Str) -> DrawnTile { drawn_tiles(tab)[night_of(date)] }
+
+pub fn point_at_night(tab: BrowserTab, date: Str) {
+  tile = tile_of(tab, date)
   tab.point_at(css(".wall"), tile.x, tile.y)
 }
 
-pub fn click_night(tab: BrowserTab, night: Int) {
-  point_at_night(tab, night)
+pub fn click_night(tab: BrowserTab, date: Str) {
+  point_at_night(tab, date)
   tab.pointer_down()
   tab.pointer_up()
+}
+
+// Puts a finger on a night, and keeps it there.
+pub fn touch_night(tab: BrowserTab, date: Str, finger: Int = 1) {
+  tile = tile_of(tab, date)
+  tab.finger_down(css(".wall"), tile.x, tile.y, finger: finger)
+}
+
+pub fn slide_to_night(tab: BrowserTab, date: Str, finger: Int = 1) {
+  tile = tile_of(tab, date)
+  tab.finger_move(css(".wall"), tile.x, tile.y, finger: finger)
 }
 
 pub fn race_a_friend() -> BrowserTab {
@@ -87,10 +101,10 @@ pub fn point_at_sail(tab: BrowserTab, side: Side) {
 }
 
 // Races Rufus to a night, and waits for the catch.
-pub fn race_to(tab: BrowserTab, night: Int) {
+pub fn race_to(tab: BrowserTab, date: Str) {
   wait(2s)  // At a new reef, the tiles are still sliding into place.
   tab.click("Launch the canoes")
-  click_night(tab, night)
+  click_night(tab, date)
   wait(4500ms)
   tab.click("Drop anchors")
   wait_for_catch(tab)
@@ -120,15 +134,13 @@ pub fn wait_for_catch(tab: BrowserTab) {
 // Returns where the plumb line meets the one blank tile that's within the sign's dates. This knows
 // only what's on the page.
 pub fn spot_under_the_line(tab: BrowserTab) -> (F64, F64) {
-  days = List.filled_by(365, day => day_name(day))
-  [earliest, latest] = tab.texts(css(".coach strong")).filter_map(date => days.find(date))
+  [earliest, latest] = tab.texts(css(".coach strong")).map(date => night_of(date))
     else panic("the sign gives two dates")
   bob = tab.bounding_box(css(".bob"))
   line = bob.x + bob.width / 2.0 - tab.bounding_box(css("#wall")).x
   tiles = drawn_tiles(tab)
   half_tile = (tiles[1].x - tiles[0].x) / 2.0
-  under_line =
-    tiles[1460 + earliest..=1460 + latest].filter(tile => tile.x.is_near(line, half_tile))
+  under_line = tiles[earliest..=latest].filter(tile => tile.x.is_near(line, half_tile))
   expect under_line.size == 1
   (line, under_line[0].y)
 }

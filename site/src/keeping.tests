@@ -21,12 +21,11 @@ fn expect_a_fresh_start(tab: BrowserTab, first_reef: Str = "Home Lagoon") {
   expect paddlers(tab) == ["You", "Rufus"] and tab.is_visible("Launch the canoes")
 }
 
-// Parks on 21 October and on 27 November.
 fn reach_kettle_bank() -> BrowserTab {
   tab = open_voyage()
-  race_to(tab, 1753)
+  race_to(tab, "21 October")
   tab.click("Sail on to Plum Shoals")
-  race_to(tab, 1790)
+  race_to(tab, "27 November")
   tab.click("Sail on to Kettle Bank")
   tab
 }
@@ -55,7 +54,7 @@ test "two reloads keep the open sea, and a match between friends" {
   tab = open_the_open_sea()
   tab.click("Play a friend")
   tab.click("Launch the canoes")
-  for night in [1552, 1554] { click_night(tab, night) }
+  for date in ["3 April", "5 April"] { click_night(tab, date) }
   for anchor in ["e", "l"] { tab.press(anchor) }
   wait_for_catch(tab)
   tab.click("Sail on to Squall Reach")
@@ -70,7 +69,7 @@ test "each tab has its own voyage, and keeps only its latest" {
   first = reach_kettle_bank()
   second = open_voyage()
   expect_a_fresh_start(second)
-  race_to(second, 1752)
+  race_to(second, "20 October")
   reload(first)
   expect reef_name(first) == "Kettle Bank Reef 3 of 4" and totals(first) == ["9", "0"]
   first.visit("/?voyage=8")
@@ -109,7 +108,7 @@ test "with the browser's storage full, a voyage is played to its tally, and noth
   tab.set_storage_full(true)
   tab.visit("/?voyage=7")
   tab.set_frame_rate(4)
-  race_to(tab, 1753)
+  race_to(tab, "21 October")
   tab.click("Sail on to Plum Shoals")
   for _ in 0..3 { skip_reef(tab) }
   expect tab.is_visible("You win, 5 buckets to 3!") and tab.stored_keys(:tab).is_empty()
@@ -122,7 +121,7 @@ test "storage that fills up doesn't leave an earlier reef to be played again" {
   tab.click("Play a friend")
   tab.click("Launch the canoes")
   tab.set_storage_full(true)
-  click_night(tab, 1753)
+  click_night(tab, "21 October")
   reload(tab)
   expect_a_fresh_start(tab)
 }
@@ -160,7 +159,7 @@ test "a reload in a race keeps the fold and its plumb line" {
   tab.click("Launch the canoes")
   reload(tab)
   expect width(tab) == "29.5" and has_line(tab) and tab.count(role(:timer)) == 1
-  click_night(tab, 1753)
+  click_night(tab, "21 October")
   wait(20s)
   wait_for_catch(tab)
   expect totals(tab) == ["5", "0"]
@@ -209,7 +208,7 @@ test "Rufus's study goes on after a reload, though changing rival starts it agai
 test "a race keeps its clock, its canoes and its anchors, and the keys still paddle" {
   set_time_limit(120s)
   tab = race_a_friend()
-  for night in [1753, 1750] { click_night(tab, night) }
+  for date in ["21 October", "18 October"] { click_night(tab, date) }
   tab.press("e")
   wait(5500ms)
   reload(tab)
@@ -224,7 +223,7 @@ test "a reload during the sweep or after the catch gives no second try" {
   set_time_limit(120s)
   tab = open_voyage()
   tab.click("Launch the canoes")
-  click_night(tab, 1751)
+  click_night(tab, "19 October")
   wait(21s)
   reload(tab)
   expect tab.is_visible("Time sweeps forward…") and totals(tab) == ["0", "0"]
@@ -255,7 +254,7 @@ test "the marks that were examined stay known, and no others become so" {
   set_time_limit(120s)
   tab = open_with(at_the_sound)
   expect reef_name(tab) == "Jellyfish Sound Reef 3 of 4" and totals(tab) == ["5", "1"]
-  for night in [609, 907] { point_at_night(tab, night) }
+  for date in ["2 September, year 2", "27 June, year 3"] { point_at_night(tab, date) }
   tab.hover(css("h2"))
   reload(tab)
   expect [".glimmer", ".jellyfish", ".rising"].map(kind => tab.count(css(kind))) == [6, 1, 1]
@@ -316,12 +315,12 @@ fn travel(tab: BrowserTab, steps: Int) {
 test "Back and Forward show the kept voyage with all its buckets" {
   set_time_limit(240s)
   tab = open_voyage()
-  race_to(tab, 1753)
+  race_to(tab, "21 October")
   tab.click("Sail on to Plum Shoals")
 
   // A test can't visit another site in between, so another link gives the voyage a second page.
   tab.visit("/?voyage=7&from=chat")
-  race_to(tab, 1790)
+  race_to(tab, "27 November")
   tab.click("Sail on to Kettle Bank")
   for steps in [-1, 0, 1] {
     if steps == 0 { reload(tab) } else { travel(tab, steps) }

@@ -1,17 +1,20 @@
 import test_tabs { css, wait }
 import ./helpers {
-  click_night, drawn_tiles, open_the_open_sea, open_voyage, race_to, tile_under, wait_for_catch,
+  berths, click_night, drawn_tiles, open_the_open_sea, open_voyage, race_to, tile_under,
+  wait_for_catch,
 }
+import ./nights { night_of }
 
 with test_tabs
 
 test "a near miss fills three buckets, on the scoreboard and in the canoe" {
   set_time_limit(120s)
   tab = open_voyage()
-  race_to(tab, 1751)
+  race_to(tab, "19 October")
   rufus = tile_under(tab, drawn_tiles(tab), ".canoe.side-taro") else panic("he has parked")
   expect tab.texts(css(".whereabouts"))[0] == "2 nights early"
-  expect tab.texts(css(".whereabouts"))[1].starts_with("{(rufus - 1753).abs()} nights")
+  miss = (rufus - night_of("21 October")).abs()
+  expect tab.texts(css(".whereabouts"))[1].starts_with("{miss} nights")
   expect tab.texts(css(".total")) == ["3 buckets", "0 buckets"]
   expect tab.count(css(".side-mango .catch")) == 3 and tab.count(css(".side-taro .catch")) == 0
   expect tab.is_visible("I let you have that one. It's called being a neighbor.")
@@ -22,10 +25,9 @@ test "Rufus's tile can't be shared, and he mocks whoever is left on the beach" {
   tab = open_voyage()
   tab.click("Launch the canoes")
   wait(5s)
-  click_night(
-    tab,
-    tile_under(tab, drawn_tiles(tab), ".canoe.side-taro") else panic("he has parked"),
-  )
+  rufus = tile_under(tab, drawn_tiles(tab), ".canoe.side-taro") else panic("he has parked")
+  expect rufus == night_of(berths(tab)[1])
+  click_night(tab, berths(tab)[1])
   wait_for_catch(tab)
   expect tab.texts(css(".side-mango .whereabouts")) == ["on the beach"]
   expect tab.texts(css(".total")) == ["0 buckets", "1 bucket"]
@@ -54,7 +56,7 @@ test "lowering the line shows it to Rufus too" {
   tab = open_the_open_sea()
   tab.click("Lower the plumb line")
   expect tab.is_visible("is following the line")
-  race_to(tab, 1551)
+  race_to(tab, "2 April")
   expect tab.texts(css(".whereabouts")) == ["1 night early", "spot on"]
   expect tab.is_visible("Straight down the line, and straight into my buckets.")
 }

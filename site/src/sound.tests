@@ -27,18 +27,18 @@ fn listen(steps: fn()) -> List<F64> {
 test "a past rising bubbles, but next year's sounds just like the night beside it" {
   set_time_limit(120s)
   tab = open_voyage()
-  click_night(tab, 0)
-  expect listen(() => point_at_night(tab, 660)).size == 8
-  expect listen(() => point_at_night(tab, 1753)).is_empty()
+  click_night(tab, "1 January, year 1")
+  expect listen(() => point_at_night(tab, "23 October, year 2")).size == 8
+  expect listen(() => point_at_night(tab, "21 October")).is_empty()
   tab.click("Launch the canoes")
-  expect listen(() => click_night(tab, 1752)) == [175.0]
-  expect listen(() => click_night(tab, 1753)) == [175.0]
+  expect listen(() => click_night(tab, "20 October")) == [175.0]
+  expect listen(() => click_night(tab, "21 October")) == [175.0]
 }
 
 test "on the open sea, the month chimes only with the plumb line" {
   set_time_limit(120s)
   tab = open_the_open_sea()
-  click_night(tab, 0)
+  click_night(tab, "1 January, year 1")
   width = helpers.number(tab.texts(css(".row-length"))[0].cut(' ').0)
   expect not listen(() => drag_edge(tab, 31.0 - width)).has(523.25)
   tab.pointer_up()
@@ -49,18 +49,21 @@ test "on the open sea, the month chimes only with the plumb line" {
 test "a rising that a storm hides is as silent as the rest of the storm" {
   set_time_limit(120s)
   tab = sail_past(1)
-  click_night(tab, 0)
-  for night in [874, 875] { expect listen(() => point_at_night(tab, night)).is_empty() }
-  expect listen(() => point_at_night(tab, 495)).size == 8
+  click_night(tab, "1 January, year 1")
+  for date in ["25 May, year 3", "26 May, year 3"] {
+    expect listen(() => point_at_night(tab, date)).is_empty()
+  }
+
+  expect listen(() => point_at_night(tab, "11 May, year 2")).size == 8
 }
 
 test "jellyfish have a sound of their own, which waits until the lagoon shows them" {
   set_time_limit(120s)
   tab = sail_past(2)
   expect listen(() => wait(10s)).is_empty()
-  click_night(tab, 0)
-  expect listen(() => point_at_night(tab, 261)).size == 2
-  expect listen(() => point_at_night(tab, 547)).size == 8
+  click_night(tab, "1 January, year 1")
+  expect listen(() => point_at_night(tab, "19 September, year 1")).size == 2
+  expect listen(() => point_at_night(tab, "2 July, year 2")).size == 8
 }
 
 test "a muted page plays nothing, from the first fold to the catch" {
@@ -68,7 +71,7 @@ test "a muted page plays nothing, from the first fold to the catch" {
   tab = open_voyage()
   tab.click("Mute")
   tab.click("Shorter rows")
-  race_to(tab, 1753)
+  race_to(tab, "21 October")
   wait(2s)
   expect Speaker.play.calls.size == 0
 }
@@ -83,8 +86,8 @@ test "a first drag by finger saves up no clatter, and there's sound once the fin
   wait(5s)
   expect Speaker.play.calls.size == 0
   tab.finger_up()
-  point_at_night(tab, 0)
-  expect listen(() => point_at_night(tab, 660)).size == 8
+  point_at_night(tab, "1 January, year 1")
+  expect listen(() => point_at_night(tab, "23 October, year 2")).size == 8
 }
 
 test "with storage full, Mute silences the game without a word, and covers no tile" {
@@ -96,7 +99,7 @@ test "with storage full, Mute silences the game without a word, and covers no ti
   wait(1s)
   expect tab.texts(role(:alert)).all(text => text.is_empty())
   tab.click("Launch the canoes")
-  click_night(tab, 1753)
+  click_night(tab, "21 October")
   expect berths(tab)[0] == "21 October" and Speaker.play.calls.size == 0
 }
 

@@ -1,7 +1,7 @@
 import test_tabs { BrowserTab, css, role, wait }
 import ./helpers {
-  berths, click_night, drag_edge, drawn_tiles, open_voyage, point_at_night, race_a_friend, race_to,
-  wait_for_catch,
+  berths, click_night, drag_edge, open_voyage, point_at_night, race_a_friend, race_to,
+  slide_to_night, tile_of, touch_night, wait_for_catch,
 }
 
 with test_tabs
@@ -9,9 +9,9 @@ with test_tabs
 test "friends share a mouse, tie, and swap who taps first at the next reef" {
   set_time_limit(120s)
   tab = race_a_friend()
-  click_night(tab, 1752)
+  click_night(tab, "20 October")
   expect tab.is_disabled("Drop Taro's anchor") and tab.texts(css(".turn")) == ["Taro"]
-  click_night(tab, 1754)
+  click_night(tab, "22 October")
   tab.click("Drop Mango's anchor")
   tab.click("Drop Taro's anchor")
   wait_for_catch(tab)
@@ -19,60 +19,57 @@ test "friends share a mouse, tie, and swap who taps first at the next reef" {
   tab.click("Sail on to Plum Shoals")
   wait(2s)
   tab.click("Launch the canoes")
-  click_night(tab, 1460)
+  click_night(tab, "1 January")
   expect berths(tab) == ["paddling out", "1 January"]
 }
 
 test "a tap on a friend's canoe can't take its tile, and picks it up once both have parked" {
   set_time_limit(120s)
   tab = race_a_friend()
-  click_night(tab, 1753)
-  click_night(tab, 1753)
+  click_night(tab, "21 October")
+  click_night(tab, "21 October")
   expect berths(tab) == ["21 October", "paddling out"]
   expect tab.texts(css(".cursor text")) == ["That's taken!"]
-  click_night(tab, 1754)
-  point_at_night(tab, 1753)
+  click_night(tab, "22 October")
+  point_at_night(tab, "21 October")
   tab.pointer_down()
-  point_at_night(tab, 1750)
+  point_at_night(tab, "18 October")
   expect berths(tab) == ["18 October", "22 October"]
 }
 
 test "two fingers tow two canoes at once, until the touch is interrupted" {
   set_time_limit(120s)
   tab = race_a_friend()
-  tiles = drawn_tiles(tab)
-  tab.finger_down(css(".wall"), tiles[1700].x, tiles[1700].y, finger: 1)
-  tab.finger_down(css(".wall"), tiles[1610].x, tiles[1610].y, finger: 2)
-  tab.finger_move(css(".wall"), tiles[1753].x, tiles[1753].y, finger: 1)
-  tab.finger_move(css(".wall"), tiles[1611].x, tiles[1611].y, finger: 2)
+  touch_night(tab, "29 August", finger: 1)
+  touch_night(tab, "31 May", finger: 2)
+  slide_to_night(tab, "21 October", finger: 1)
+  slide_to_night(tab, "1 June", finger: 2)
   tab.cancel_touch()
-  point_at_night(tab, 1500)
+  point_at_night(tab, "10 February")
   expect berths(tab) == ["21 October", "1 June"]
 }
 
 test "a friend who lifts a finger and touches again doesn't take the canoe that's being towed" {
   set_time_limit(120s)
   tab = race_a_friend()
-  tiles = drawn_tiles(tab)
-  tab.finger_down(css(".wall"), tiles[1700].x, tiles[1700].y, finger: 1)
-  tab.finger_down(css(".wall"), tiles[1753].x, tiles[1753].y, finger: 2)
+  touch_night(tab, "29 August", finger: 1)
+  touch_night(tab, "21 October", finger: 2)
   tab.finger_up(finger: 1)
-  tab.finger_down(css(".wall"), tiles[1600].x, tiles[1600].y, finger: 1)
+  touch_night(tab, "21 May", finger: 1)
   expect berths(tab) == ["21 May", "21 October"]
 
   // There's no canoe left for a third finger.
-  tab.finger_down(css(".wall"), tiles[1500].x, tiles[1500].y, finger: 3)
+  touch_night(tab, "10 February", finger: 3)
   expect berths(tab) == ["21 May", "21 October"]
 }
 
 test "two fingers that slide down from the past tow a canoe each" {
   set_time_limit(120s)
   tab = race_a_friend()
-  tiles = drawn_tiles(tab)
-  tab.finger_down(css(".wall"), tiles[1300].x, tiles[1300].y, finger: 1)
-  tab.finger_down(css(".wall"), tiles[1313].x, tiles[1313].y, finger: 2)
-  tab.finger_move(css(".wall"), tiles[1700].x, tiles[1700].y, finger: 1)
-  tab.finger_move(css(".wall"), tiles[1753].x, tiles[1753].y, finger: 2)
+  touch_night(tab, "25 July, year 4", finger: 1)
+  touch_night(tab, "7 August, year 4", finger: 2)
+  slide_to_night(tab, "29 August", finger: 1)
+  slide_to_night(tab, "21 October", finger: 2)
   expect berths(tab) == ["29 August", "21 October"]
 }
 
@@ -80,9 +77,8 @@ test "against Rufus, a thumb that rests on the wall doesn't stop a finger from p
   set_time_limit(120s)
   tab = open_voyage()
   tab.click("Launch the canoes")
-  tiles = drawn_tiles(tab)
-  tab.finger_down(css(".wall"), tiles[800].x, tiles[800].y, finger: 1)
-  tab.finger_down(css(".wall"), tiles[1753].x, tiles[1753].y, finger: 2)
+  touch_night(tab, "12 March, year 3", finger: 1)
+  touch_night(tab, "21 October", finger: 2)
   expect berths(tab) == ["21 October", "paddling out"]
 }
 
@@ -90,24 +86,23 @@ test "against Rufus, a thumb that rests on the wall doesn't stop a finger from p
 test "a canoe stops following the mouse once the browser has taken the press away" {
   set_time_limit(120s)
   tab = race_a_friend()
-  point_at_night(tab, 1753)
+  point_at_night(tab, "21 October")
   tab.pointer_down()
   tab.fire_event(css("#wall"), "lostpointercapture")
-  point_at_night(tab, 1500)
+  point_at_night(tab, "10 February")
   expect berths(tab) == ["21 October", "paddling out"]
 }
 
 test "on a phone, a finger can park on the blank tiles just below a late rising" {
   set_time_limit(120s)
   tab = open_voyage()
-  race_to(tab, 1753)
+  race_to(tab, "21 October")
   tab.click("Sail on to Plum Shoals")
   tab.resize(360, 740)
   wait(2s)
   tab.click("Launch the canoes")
-  tiles = drawn_tiles(tab)
   for day in 1..=31 {
-    tab.finger_down(css(".wall"), tiles[1459 + day].x, tiles[1459 + day].y)
+    touch_night(tab, "{day} January")
     tab.finger_up()
     expect berths(tab)[0] == "{day} January"
   }
@@ -128,8 +123,8 @@ test "nobody can paddle while a dialog has stopped the clock" {
 test "a canoe that was being towed stays put while a dialog has stopped the clock" {
   set_time_limit(120s)
   tab = race_a_friend()
-  (wall, tile) = (tab.bounding_box(css(".wall")), drawn_tiles(tab)[1753])
-  point_at_night(tab, 1700)
+  (wall, tile) = (tab.bounding_box(css(".wall")), tile_of(tab, "21 October"))
+  point_at_night(tab, "29 August")
   tab.pointer_down()
   tab.press_in(each("How to play", "Play Rufus"), "enter")
   wait(1s)
@@ -164,8 +159,8 @@ test "Taro can paddle while Mango is dragging the wall's edge" {
 test "all eight keys paddle, whichever control the pointer is holding or has just let go of" {
   set_time_limit(240s)
   tab = race_a_friend()
-  click_night(tab, 1600)
-  click_night(tab, 1700)
+  click_night(tab, "21 May")
+  click_night(tab, "29 August")
   for control in [css(".handle"), "Mute", "4 October, year 1", css(".coach h3"), css("#wall")] {
     tab.hover(control)
     tab.pointer_down()
@@ -202,7 +197,7 @@ test "changing rivals in the middle of a race asks first, and stops the clock me
 test "friends paddle and anchor with Shift held, and after Tab has moved the focus to the edge" {
   set_time_limit(120s)
   tab = race_a_friend()
-  for night in [1750, 1760] { click_night(tab, night) }
+  for date in ["18 October", "28 October"] { click_night(tab, date) }
   tab.key_down("shift")
   for key in ["right", "d"] { tab.press(key) }
   tab.key_up("shift")
@@ -218,7 +213,7 @@ test "friends paddle and anchor with Shift held, and after Tab has moved the foc
 test "friends' keys paddle and do nothing else, at every stop of Tab, with Shift or without" {
   set_time_limit(240s)
   tab = race_a_friend()
-  for night in [1600, 1700] { click_night(tab, night) }
+  for date in ["21 May", "29 August"] { click_night(tab, date) }
   tab.resize(360, 500)
   if each(false, true) { tab.key_down("shift") }
 

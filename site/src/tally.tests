@@ -2,21 +2,22 @@ import test_tabs { css, role, wait }
 import ./helpers {
   drawn_tiles, expect_a_tidy_dialog, open_voyage, race_to, tile_under, wait_for_catch,
 }
+import ./nights { night_of }
 
 with test_tabs
 
 test "a whole voyage ends in a tally of its four reefs, and another can begin" {
   set_time_limit(240s)
   tab = open_voyage()
-  race_to(tab, 1753)
+  race_to(tab, "21 October")
   tab.click("Sail on to Plum Shoals")
-  race_to(tab, 1792)
+  race_to(tab, "29 November")
   tab.click("Sail on to Kettle Bank")
   expect tab.is_visible("12 seconds to park")
-  race_to(tab, 1523)
+  race_to(tab, "5 March")
   tab.click("Sail on to Far Indigo")
   expect tab.is_visible("10 seconds to park")
-  race_to(tab, 1643)
+  race_to(tab, "3 July")
   tab.click("See the final tally")
   expect tab.is_visible("You win, 11 buckets to 1!")
   expect tab.texts(css("th")) == ["Reef", "They rose", "You", "Rufus"]
@@ -54,11 +55,12 @@ test "between friends, the tally's heading stands clear of its table" {
 test "the next reef starts afresh, even after a double click, and there Rufus catches on" {
   set_time_limit(120s)
   tab = open_voyage()
-  race_to(tab, 1753)
+  race_to(tab, "21 October")
   tab.double_click("Sail on to Plum Shoals")
   wait(2s)
   expect tab.is_visible("39.0 nights a row") and tab.is_visible("15 seconds to park")
-  expect tile_under(tab, drawn_tiles(tab), ".rising:nth-child(1)") == 318
+  expect tile_under(tab, drawn_tiles(tab), ".rising:nth-child(1)")
+    == night_of("15 November, year 1")
   expect tab.count(css(".canoe")) == 0 and tab.count(css(".rising")) == 4
   expect tab.is_visible("is bluffing")
   wait(30s)

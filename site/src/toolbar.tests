@@ -27,7 +27,7 @@ test "before a launch, changing seas keeps the number and the rival, and changin
 test "after a catch, changing seas asks first, and to keep playing changes nothing" {
   set_time_limit(120s)
   tab = open_voyage()
-  race_to(tab, 1753)
+  race_to(tab, "21 October")
   before = tab.screen()
   tab.click("Sail the open sea")
   tab.click("Keep playing")

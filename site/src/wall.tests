@@ -1,8 +1,9 @@
 import test_tabs { BrowserTab, css, wait }
 import ./helpers {
-  DrawnTile, attribute, number, drag_edge, drawn_tiles, home_risings, open_voyage, race_to,
+  DrawnTile, attribute, drag_edge, drawn_tiles, home_risings, number, open_voyage, race_to,
   tile_under,
 }
+import ./nights { night_of, nights_of }
 import ./shapes
 
 with test_tabs
@@ -16,11 +17,12 @@ test "the wall has four glazed years with a rising in each, and then a blank one
   tab = open_voyage()
   tiles = drawn_tiles(tab)
   expect tiles.size == 1825 and drawn_risings(tab, tiles) == home_risings
-  expect tiles[..1460].all(tile => tile.lightness < 60.0)
-  expect tiles[1460..].all(tile => tile.lightness > 80.0)
+  expect tiles[..night_of("1 January")].all(tile => tile.lightness < 60.0)
+  expect tiles[night_of("1 January")..].all(tile => tile.lightness > 80.0)
 
-  // This moon starts 11.9 nights old, so it's full on night 3 and new on night 18.
-  expect tiles[3].lightness == 57.0 and tiles[18].lightness == 15.0
+  // This moon starts 11.9 nights old.
+  (full, new) = (night_of("4 January, year 1"), night_of("19 January, year 1"))
+  expect tiles[full].lightness == 57.0 and tiles[new].lightness == 15.0
 }
 
 test "dragging the edge near the lunar month snaps the risings into a column" {
@@ -51,6 +53,7 @@ test "at every step from the widest fold to the narrowest, the wall reads the sa
   set_time_limit(240s)
   tab = open_voyage()
   glazes = drawn_tiles(tab).map(tile => tile.lightness)
+  ends = nights_of(["1 January, year 1", "31 December, year 4", "1 January", "31 December"])
   for _ in 0..4 { tab.click("Longer rows") }
   for halves in reverse 48..=84 {
     wait(1s)
@@ -59,7 +62,7 @@ test "at every step from the widest fold to the narrowest, the wall reads the sa
     expect tiles.map(tile => tile.lightness) == glazes
     expect drawn_risings(tab, tiles) == home_risings
     expect tab.count(css(".plumb")) == if halves == 59 { 1 } else { 0 }
-    for night in [0, 1459, 1460, 1824] {
+    for night in ends {
       tab.point_at(css(".wall"), tiles[night].x, tiles[night].y)
       expect attribute(tab, css("#wall"), "aria-valuenow") == "{night}"
     }
@@ -116,8 +119,8 @@ test "each month's name is on its first blank tile" {
   set_time_limit(120s)
   tab = open_voyage()
   tiles = drawn_tiles(tab)
-  for (name, night) in [("Jan", 1460), ("Jul", 1641), ("Oct", 1733), ("Dec", 1794)] {
-    label = css(".month", text: name)
+  for month in ["January", "July", "October", "December"] {
+    (night, label) = (night_of("1 {month}"), css(".month", text: month.first_bytes(3)))
     expect 0.0 < tiles[night].x - number(attribute(tab, label, "x")) < 10.0
     expect tiles[night].y.is_near(number(attribute(tab, label, "y")), 0.1)
   }
@@ -126,7 +129,7 @@ test "each month's name is on its first blank tile" {
 test "the plumb line's bob covers no month's name at voyage 7's Plum Shoals" {
   set_time_limit(120s)
   tab = open_voyage()
-  race_to(tab, 1753)
+  race_to(tab, "21 October")
   tab.click("Sail on to Plum Shoals")
   wait(2s)
   drag_edge(tab, -11.7)
@@ -146,9 +149,13 @@ test "each past tile bears the moon of its night" {
   moons = attribute(tab, css(".moons"), "d")
   expect moons.bytes.count(byte => byte == 'M') == 1460
 
-  // Nights 3, 10 and 25 have the full moon, the last quarter and the first quarter.
-  radius = (tiles[400].y - tiles[0].y) / 10.0 * 0.31
-  for (night, turn) in [(3, 0.5), (10, 0.75), (25, 0.25)] {
-    expect moons.contains("M{tiles[night].x} {tiles[night].y}{shapes.lit_moon(radius, turn)}")
+  // These nights have the full moon, the last quarter and the first quarter.
+  ten_rows = tiles[10 * 40].y - tiles[0].y
+  radius = ten_rows / 10.0 * 0.31
+  for (date, turn) in [
+    ("4 January, year 1", 0.5), ("11 January, year 1", 0.75), ("26 January, year 1", 0.25),
+  ] {
+    tile = tiles[night_of(date)]
+    expect moons.contains("M{tile.x} {tile.y}{shapes.lit_moon(radius, turn)}")
   }
 }
