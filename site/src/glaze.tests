@@ -1,6 +1,7 @@
 import ./atlas
 import ./fold
 import ./helpers { point }
+import ./nights { night_of, nights_during }
 import ./open_sea
 
 // `look` is a tile's color, or a moon's outline.
@@ -50,17 +51,25 @@ test "at each tenth of a night's width, every night is painted in its place, wit
   }
 }
 
+const stormy_nights = nights_during([
+  ("14 January, year 1", "25 February, year 1"),
+  ("3 May, year 2", "7 June, year 2"),
+  ("30 October, year 3", "1 December, year 3"),
+  ("8 May, year 4", "6 June, year 4"),
+])
+
 test "at Grey Atoll, the past is painted just as haze and storms, and next year has neither" {
   var round = Round(open_sea.invent(7, :last), has_line: each(false, true))
   round.launch(1)
   round.count_down()
   for _ in 0..100 { round.pass_night() }
+  (new_year, today) = (night_of("1 January"), night_of("10 April"))
   for batch in batches(round) {
     for (night, stamp) in batch.nights {
-      is_stormy = night is 13..=55 | 487..=522 | 1032..=1064 | 1222..=1251
+      is_stormy = stormy_nights.has(night)
       expect (batch.glaze == :stormy) == is_stormy
-      expect (batch.glaze == :hazy) == (night < 1460 and not is_stormy)
-      expect (stamp is not none) == (1460 <= night < 1560)
+      expect (batch.glaze == :hazy) == (night < new_year and not is_stormy)
+      expect (stamp is not none) == (new_year <= night <= today)
     }
   }
 }

@@ -1,8 +1,9 @@
 import ./atlas { Leg }
-import ./calendar { date, night_count }
+import ./calendar { date, day_name, night_count }
 import ./evidence { Span }
 import ./hazards { Storm }
 import ./moon { Moon }
+import ./nights { night_of, nights_of }
 
 fn october_rule(head_start: Int) -> Rule {
   Rule { moon: Moon { month: 29_530, head_start }, age: 22, opening: 273 }
@@ -10,9 +11,12 @@ fn october_rule(head_start: Int) -> Rule {
 
 test "a reef knows its past, and its next rising" {
   reef = Reef.of(october_rule(10_000)) else panic("this rule is fair")
-  expect reef.past_risings() == [278, 662, 1017, 1371]
-  expect reef.next_rising() == 1755
-  expect reef.evidence().season() == Span { least: 276, most: 297 }
+  expect reef.past_risings() == nights_of([
+    "6 October, year 1", "25 October, year 2", "15 October, year 3", "4 October, year 4",
+  ])
+  expect reef.next_rising() == night_of("23 October")
+  Span { least, most } = reef.evidence().season()
+  expect day_name(least) == "4 October" and day_name(most) == "25 October"
   expect reef.evidence().scatter(29_530) == 750 and reef.evidence().scatter(40_000) == 27_000
   expect reef.evidence().plumb_line() == 13_105
 }
@@ -67,7 +71,8 @@ fn with_jellyfish(month: LunarMonth, opening: Int, storms: List<Storm> = []) -> 
 }
 
 test "jellyfish need a season of their own, clear nights, and a wrong width that the edge rests at" {
-  expect with_jellyfish(33_500, 100)?.hazards.glows() == [111, 479, 848, 1216]
+  expect with_jellyfish(33_500, 100)?.hazards.glows()
+    == nights_of(["22 April, year 1", "25 April, year 2", "29 April, year 3", "2 May, year 4"])
   expect with_jellyfish(33_500, 290) is none
   expect with_jellyfish(27_270, 100) is none and with_jellyfish(33_550, 100) is none
 

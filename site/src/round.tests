@@ -1,4 +1,5 @@
 import ./atlas { Leg }
+import ./nights { night_of, nights_of }
 import ./open_sea
 
 fn racing(seconds: Int) -> Round {
@@ -9,25 +10,25 @@ fn racing(seconds: Int) -> Round {
 
 test "a canoe can be parked only while the clock runs" {
   var round = Round(atlas.invent(1, :home))
-  round.park(:mango, 1500)
+  round.park(:mango, night_of("10 February"))
   expect round.canoes.at(:mango) is none
   round.launch(2)
   round.count_down()
   round.launch(9)
-  round.park(:mango, 1600)
+  round.park(:mango, night_of("21 May"))
   expect round.stage == :racing(1)
   round.count_down()
-  round.park(:mango, 1700)
-  expect round.stage == :sweeping and round.canoes.at(:mango) == 1600
+  round.park(:mango, night_of("29 August"))
+  expect round.stage == :sweeping and round.canoes.at(:mango) == night_of("21 May")
 }
 
 test "a tile holds one canoe, and the anchors wait for both" {
   var round = racing(10)
-  round.park(:mango, 1600)
-  round.park(:taro, 1600)
+  round.park(:mango, night_of("21 May"))
+  round.park(:taro, night_of("21 May"))
   round.drop_anchors()
   expect round.stage == :racing(10)
-  round.park(:taro, 1601)
+  round.park(:taro, night_of("22 May"))
   round.drop_anchors()
   expect round.stage == :sweeping
 }
@@ -35,12 +36,13 @@ test "a tile holds one canoe, and the anchors wait for both" {
 test "an anchor holds its own canoe, and the second one ends the race" {
   var round = racing(10)
   round.drop_anchor(:mango)
-  round.park(:mango, 1600)
+  round.park(:mango, night_of("21 May"))
   round.drop_anchor(:mango)
   round.drop_anchor(:mango)
-  round.park(:mango, 1700)
-  round.park(:taro, 1601)
-  expect round.canoes.at(:mango) == 1600 and round.canoes.at(:taro) == 1601
+  round.park(:mango, night_of("29 August"))
+  round.park(:taro, night_of("22 May"))
+  expect round.canoes.at(:mango) == night_of("21 May")
+  expect round.canoes.at(:taro) == night_of("22 May")
   expect round.stage == :racing(10)
   round.drop_anchor(:taro)
   expect round.stage == :sweeping
@@ -70,36 +72,48 @@ fn Round.entries(self) -> List<Entry> { [0, 1, 2, 3, 4].map(year => @entry(year)
 
 test "a storm hides its nights until the catch" {
   var round = open_round(:second)
-  for night in 841..=887 {
-    expect (round.sighting(night) is none) == (842 <= night <= 886)
+  (first, last) = (night_of("23 April, year 3"), night_of("6 June, year 3"))
+  for night in first - 1..=last + 1 {
+    expect (round.sighting(night) is none) == (first <= night <= last)
   }
 
-  round.examine(875)
+  round.examine(night_of("26 May, year 3"))
   round.lower_line()
-  expect round.marks() == [150, 495, 1255]
-  expect round.entries() == [:rose(150), :rose(495), :not_seen, :rose(1255), :unlisted]
+  seen = nights_of(["31 May, year 1", "11 May, year 2", "10 June, year 4"])
+  expect round.marks() == seen
+  expect round.entries() == [:rose(seen[0]), :rose(seen[1]), :not_seen, :rose(seen[2]), :unlisted]
   round.land()
-  expect round.marks() == [150, 495, 875, 1255, 1600]
+  expect round.marks() == nights_of([
+    "31 May, year 1", "11 May, year 2", "26 May, year 3", "10 June, year 4", "21 May",
+  ])
   expect round.entries() == round.marks().map(night => Entry.rose(night))
 }
 
 test "a mark is told from the others by examining it, and all of them by the line" {
   var round = open_round(:third)
-  expect round.marks() == [187, 261, 547, 609, 907, 982, 1300, 1356]
+  expect round.marks() == nights_of([
+    "7 July, year 1", "19 September, year 1", "2 July, year 2", "2 September, year 2",
+    "27 June, year 3", "10 September, year 3", "25 July, year 4", "19 September, year 4",
+  ])
   expect round.waters() == [:glimmer; 8] and round.entries() == [:unlisted; 5]
-  for night in [261, 546, 547] { round.examine(night) }
+  for date in ["19 September, year 1", "1 July, year 2", "2 July, year 2"] {
+    round.examine(night_of(date))
+  }
+
   expect round.waters()[..4] == [:glimmer, :jellyfish, :palolo, :glimmer]
-  expect round.entries() == [:unlisted, :rose(547), :unlisted, :unlisted, :unlisted]
+  expect round.entries()
+    == [:unlisted, :rose(night_of("2 July, year 2")), :unlisted, :unlisted, :unlisted]
   expect round.evidence() is none
   round.lower_line()
   expect round.waters() == [Water.palolo, Water.jellyfish].repeat(4)
-  expect round.evidence()?.risings == [187, 547, 907, 1300]
+  expect round.evidence()?.risings
+    == nights_of(["7 July, year 1", "2 July, year 2", "27 June, year 3", "25 July, year 4"])
 }
 
 test "a year isn't listed as not seen while that would give its glow away" {
   var round = open_round(:last)
   expect round.marks().size == 7 and round.entries() == [:unlisted; 5]
-  round.examine(980)
+  round.examine(night_of("8 September, year 3"))
   expect round.entries() == [:unlisted, :unlisted, :not_seen, :unlisted, :unlisted]
 }
 
@@ -108,10 +122,12 @@ test "after the launch the line can't be lowered, and the catch clears everythin
   round.launch(1)
   round.lower_line()
   round.count_down()
-  round.examine(980)
+  round.examine(night_of("8 September, year 3"))
   expect round.evidence() is none and round.waters() == [:glimmer; 7]
-  expect round.is_hazy(1459) and not round.is_hazy(1460)
+  expect round.is_hazy(night_of("31 December, year 4")) and not round.is_hazy(night_of("1 January"))
   round.land()
-  expect round.waters() == [:palolo; 5] and round.sighting(980)?.water == :empty
-  expect round.evidence() is not none and not round.is_hazy(0) and not round.is_stormy(1050)
+  expect round.waters() == [:palolo; 5]
+    and round.sighting(night_of("8 September, year 3"))?.water == :empty
+  expect round.evidence() is not none and not round.is_hazy(night_of("1 January, year 1"))
+  expect not round.is_stormy(night_of("17 November, year 3"))
 }

@@ -1,21 +1,25 @@
 import ./calendar { date }
 import ./hazards { Hazards, Storm }
+import ./nights { night_of }
 
 fn Voyage.pass_seconds(edit self, seconds: Int) {
   for _ in 0..seconds { @pass_second() }
 }
 
-fn Voyage.play_round(edit self, miss: Int) {
-  @launch()
-  @park(:mango, @round.reef.next_rising() - miss)
-  @pass_seconds(@leg.seconds)
-  for _ in 0..365 { @pass_night() }
+// Plays a reef to its catch. Each canoe parks that many nights late, or else stays on the beach.
+pub fn play_round(edit sailed: Voyage, mango: Int?, taro: Int? = none) {
+  sailed.launch()
+  rising = sailed.round.reef.next_rising()
+  if mango is some(nights) { sailed.park(:mango, rising + nights) }
+  if taro is some(nights) { sailed.park(:taro, rising + nights) }
+  sailed.pass_seconds(sailed.leg.seconds)
+  for _ in 0..365 { sailed.pass_night() }
 }
 
 test "the buckets of four reefs add up, and the voyage ends there" (number: u16) {
   var voyage = Voyage(number, :neighbor)
-  for miss in [0, 1, 50, 6] {
-    voyage.play_round(miss)
+  for miss in [0, -1, -50, -6] {
+    play_round(edit voyage, miss)
     voyage.sail_on()
     voyage.sail_on()
   }
@@ -27,7 +31,7 @@ test "the buckets of four reefs add up, and the voyage ends there" (number: u16)
 test "the neighbor parks after four seconds, and nobody else can steer him" {
   var voyage = Voyage(1, :neighbor)
   voyage.launch()
-  voyage.park(:taro, 1500)
+  voyage.park(:taro, night_of("10 February"))
   voyage.pass_seconds(3)
   expect voyage.round.canoes.at(:taro) is none
   voyage.pass_second()
@@ -36,7 +40,7 @@ test "the neighbor parks after four seconds, and nobody else can steer him" {
 
 test "nobody parks for a friend" {
   var voyage = Voyage(1, :friend)
-  voyage.play_round(0)
+  play_round(edit voyage, 0)
   expect voyage.round.canoes.at(:taro) is none
 }
 
@@ -44,12 +48,12 @@ test "away from home, the neighbor gains on a slow rival, and starts afresh at e
   var voyage = Voyage(1, :neighbor)
   voyage.pass_seconds(500)
   expect voyage.hunch() == :lost
-  voyage.play_round(0)
+  play_round(edit voyage, 0)
   voyage.sail_on()
   expect voyage.hunch() == :lost
   voyage.pass_seconds(50)
   expect voyage.hunch() == :sure
-  voyage.play_round(2)
+  play_round(edit voyage, -2)
   expect voyage.total(:taro) >= 4
 }
 
@@ -63,7 +67,7 @@ test "the open sea's plumb line serves one reef, whichever it's first lowered at
     voyage.launch()
     voyage.lower_line()
     expect voyage.round.has_line == (place == first)
-    voyage.play_round(0)
+    play_round(edit voyage, 0)
     voyage.lower_line()
     voyage.sail_on()
   }
@@ -73,7 +77,7 @@ test "the calm sea has its line at every reef, and none to lower" {
   var voyage = Voyage(7, :neighbor)
   for _ in Leg.all {
     expect voyage.round.has_line and not voyage.can_lower_line()
-    voyage.play_round(0)
+    play_round(edit voyage, 0)
     voyage.sail_on()
   }
 }
@@ -107,10 +111,10 @@ test "on a reef like Home Lagoon, Rufus copies, then goes halfway, and then find
 }
 
 test "once he has found 21 October, it goes to whoever is there first" {
-  (miss, berth, totals) = each((1, "21 October", (0, 5)), (0, "22 October", (5, 0)))
+  (miss, berth, totals) = each((-1, "21 October", (0, 5)), (0, "22 October", (5, 0)))
   var voyage = open_like(:home)
   voyage.pass_seconds(40)
-  voyage.play_round(miss)
+  play_round(edit voyage, miss)
   expect voyage.round.canoes.at(:taro).map(night => date(night)) == berth
   expect (voyage.total(:mango), voyage.total(:taro)) == totals
 }
@@ -134,7 +138,7 @@ test "neither the study nor the line of one reef helps him at the next" {
   var voyage = Voyage(7, :neighbor, sea: :open)
   voyage.pass_seconds(20)
   voyage.lower_line()
-  voyage.play_round(0)
+  play_round(edit voyage, 0)
   voyage.sail_on()
   expect voyage.way() == :copying and voyage.rufus_after(0) == "10 June"
 }
@@ -150,7 +154,11 @@ fn Voyage.make(edit self, move: Move, luck: u8) {
     :launch => @launch()
     :park(side) => @park(side, @round.reef.next_rising() - luck % 4)
     :drop_anchor(side) => @drop_anchor(side)
-    :finish => if @round.stage == :landed { @sail_on() } else { @play_round(luck % 4) }
+    :finish => if @round.stage == :landed {
+      @sail_on()
+    } else {
+      play_round(edit self, -Int(luck % 4))
+    }
   }
 }
 
@@ -170,11 +178,11 @@ test "after any moves, a voyage resumes just as it was" (
 test "a sweep that's resumed starts again from New Year, and ends in the same catch" {
   var voyage = Voyage(7, :neighbor)
   voyage.launch()
-  voyage.park(:mango, 1753)
+  voyage.park(:mango, night_of("21 October"))
   voyage.pass_seconds(20)
   for _ in 0..200 { voyage.pass_night() }
   var resumed = Voyage.resume(voyage.progress()) else panic("it was played by the rules")
-  expect resumed.round.stage == :sweeping and resumed.round.today == 1459
+  expect resumed.round.stage == :sweeping and resumed.round.today == night_of("31 December, year 4")
   for _ in 0..365 {
     voyage.pass_night()
     resumed.pass_night()
@@ -186,7 +194,7 @@ test "a sweep that's resumed starts again from New Year, and ends in the same ca
 test "progress that breaks a rule is refused" {
   var voyage = Voyage(7, :neighbor, sea: :open)
   voyage.launch()
-  voyage.park(:mango, 1500)
+  voyage.park(:mango, night_of("10 February"))
   voyage.pass_seconds(4)
   fair = voyage.progress()
   expect Voyage.resume(fair) == voyage

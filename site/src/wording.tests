@@ -1,17 +1,12 @@
 import ./gloating
-import ./voyage { Rival }
+import ./voyage { Rival, play_round }
 
 // Plays a reef for each pair of misses, which are Mango's and Taro's. None stays on the beach.
 fn played(rival: Rival, misses: [(Int?, Int?)]) -> Voyage {
   var sailed = Voyage(7, rival)
   for (mango, taro) in misses {
     sailed.sail_on()
-    sailed.launch()
-    rising = sailed.round.reef.next_rising()
-    if mango is some(nights) { sailed.park(:mango, rising + nights) }
-    if taro is some(nights) { sailed.park(:taro, rising + nights) }
-    for _ in 0..20 { sailed.pass_second() }
-    for _ in 0..365 { sailed.pass_night() }
+    play_round(edit sailed, mango, taro: taro)
   }
 
   sailed
