@@ -1,7 +1,7 @@
-import test_tabs { BrowserTab, css, open_blank_tab, open_tab, role, wait }
+import test_tabs { BrowserTab, css, open_tab, role, wait }
 import ./helpers {
-  berths, drag_edge, expect_a_tidy_dialog, open_voyage, reef_name, sail_past, slide_to_night,
-  tile_of, touch_night, wait_for_catch,
+  Setup, berths, drag_edge, expect_a_tidy_dialog, open_voyage, open_with, reef_name, sail_past,
+  slide_to_night, tile_of, touch_night, wait_for_catch,
 }
 
 with test_tabs
@@ -112,12 +112,7 @@ test "random clicks and keys break nothing at Grey Atoll" {
 data Phone { tab: BrowserTab, width: F64, height: F64 }
 
 fn open_on_a_phone(width: Int, height: Int) -> Phone {
-  tab = open_blank_tab()
-  tab.add_touch_screen()
-  tab.resize(width, height)
-  tab.visit("/?voyage=7")
-  tab.set_frame_rate(4)
-  wait(500ms)
+  tab = open_with(Setup { has_touch_screen: true, size: (width, height) })
   Phone { tab, width: F64(width), height: F64(height) }
 }
 

@@ -1,8 +1,8 @@
-import test_tabs { BrowserTab, css, open_blank_tab, role, wait }
+import test_tabs { BrowserTab, css, role, wait }
 import ./helpers {
-  berths, click_night, drag_edge, drawn_tiles, open_voyage, point_at_night, point_at_sail,
-  race_a_friend, race_a_friend_at_the_month, race_to, slide_to_night, spot_under_the_line,
-  tile_under, touch_night, wait_for_catch,
+  Setup, berths, click_night, drag_edge, drawn_tiles, open_voyage, open_with, point_at_night,
+  point_at_sail, race_a_friend, race_a_friend_at_the_month, race_to, slide_to_night,
+  spot_under_the_line, tile_under, touch_night, wait_for_catch,
 }
 import ./nights { night_of }
 
@@ -16,15 +16,9 @@ test "doing just what the sign says wins five buckets" {
   drag_edge(tab, -10.5)
   tab.pointer_up()
   expect tab.texts(css(".coach strong")) == ["2 October", "23 October"]
-
-  // These are next year's tiles between those dates.
-  tiles = drawn_tiles(tab)[night_of("2 October")..=night_of("23 October")]
-  bob = tab.bounding_box(css(".bob"))
-  line = bob.x + bob.width / 2.0 - tab.bounding_box(css("#wall")).x
-  nearest = tiles.min_by(tile => (tile.x - line).abs().ordered_bits()) else panic("no tiles")
-
+  (x, y) = spot_under_the_line(tab)
   tab.click("Launch the canoes")
-  tab.point_at(css(".wall"), line, nearest.y)
+  tab.point_at(css(".wall"), x, y)
   tab.pointer_down()
   tab.pointer_up()
   wait_for_catch(tab)
@@ -245,10 +239,7 @@ test "a finger drops Mango's anchor while another is towing Taro" {
 
 test "the friends' sign names each anchor and its key, and fits a phone" {
   set_time_limit(120s)
-  tab = open_blank_tab()
-  if each(false, true) { tab.add_touch_screen() }
-  tab.resize(each(320, 360), 740)
-  tab.visit("/?voyage=7")
+  tab = open_with(Setup { has_touch_screen: each(false, true), size: (each(320, 360), 740) })
   tab.click("Play a friend")
   tab.click("Launch the canoes")
   wait(1s)

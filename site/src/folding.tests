@@ -1,7 +1,7 @@
-import test_tabs { BrowserTab, css, open_blank_tab, wait }
+import test_tabs { BrowserTab, css, wait }
 import ./helpers {
-  drag_edge, open_the_open_sea, open_voyage, race_to, sail_past, skip_reef, spot_under_the_line,
-  wait_for_catch,
+  Setup, drag_edge_to, open_the_open_sea, open_voyage, race_to, sail_past, skip_reef,
+  spot_under_the_line, wait_for_catch,
 }
 
 with test_tabs
@@ -92,8 +92,7 @@ test "on the calm sea, the line drops by itself at all four reefs" {
   set_time_limit(240s)
   tab = open_voyage()
   for month in [29.5, 27.3, 34.9, 27.1] {
-    width = tab.texts(css(".row-length"))[0].cut(' ').0.to_float() else panic("it's a number")
-    drag_edge(tab, month - width)
+    drag_edge_to(tab, month)
     tab.pointer_up()
     expect tab.count(css(".plumb")) == 1 and not tab.is_visible(lower)
     skip_reef(tab)
@@ -112,10 +111,7 @@ fn expect_the_sign_to_fit(tab: BrowserTab) {
 
 test "between friends on a phone, every sign of the open sea fits, and the anchors work" {
   set_time_limit(240s)
-  tab = open_blank_tab()
-  if each(false, true) { tab.add_touch_screen() }
-  tab.visit("/?voyage=7&sea=open")
-  tab.set_frame_rate(4)
+  tab = open_the_open_sea(setup: Setup { has_touch_screen: each(false, true) })
   tab.click("Play a friend")
   for place, hazards in [["No hazard"], ["storms"], ["jellyfish"], ["storm", "jellyfish", "Haze"]] {
     expect hazards.all(word => tab.has_text(css(".coach"), word))

@@ -1,5 +1,5 @@
 // What the page tests share. Most play voyage 7, and they read the wall back from its drawing.
-import test_tabs { BrowserTab, becomes_true, css, open_tab, role, wait }
+import test_tabs { BrowserTab, TabStorageArea, becomes_true, css, open_blank_tab, role, wait }
 import ./nights { night_of, nights_of }
 import ./scoring { Side }
 
@@ -12,10 +12,27 @@ pub data DrawnTile { x: F64, y: F64, lightness: F64 }
 
 pub fn open_voyage(voyage: Int = 7) -> BrowserTab { open_link("/?voyage={voyage}") }
 
-pub fn open_the_open_sea() -> BrowserTab { open_link("/?voyage=7&sea=open") }
+pub fn open_the_open_sea(setup: Setup = Setup {}) -> BrowserTab {
+  open_with(setup, link: "/?voyage=7&sea=open")
+}
 
-pub fn open_link(link: Str) -> BrowserTab {
-  tab = open_tab(link)
+pub fn open_link(link: Str) -> BrowserTab { open_with(Setup {}, link: link) }
+
+// What has to be settled before a tab loads its first page. `stored` has each key and its text.
+pub data Setup {
+  has_touch_screen: Bool = false,
+  size: (Int, Int)? = none,
+  stored: List<(TabStorageArea, Text, Text)> = [],
+  is_storage_full: Bool = false,
+}
+
+pub fn open_with(setup: Setup, link: Str = "/?voyage=7") -> BrowserTab {
+  tab = open_blank_tab()
+  if setup.has_touch_screen { tab.add_touch_screen() }
+  if setup.size is some((width, height)) { tab.resize(width, height) }
+  for (area, key, text) in setup.stored { tab.store(area, key, text) }
+  if setup.is_storage_full { tab.set_storage_full(true) }
+  tab.visit(link)
   tab.set_frame_rate(4)
   wait(500ms)
   tab
@@ -24,6 +41,9 @@ pub fn open_link(link: Str) -> BrowserTab {
 pub fn reef_name(tab: BrowserTab) -> Text { tab.texts(css(".workshop h2"))[0] }
 
 pub fn dates(tab: BrowserTab) -> List<Text> { tab.texts(css(".logbook :is(.date, em)")) }
+
+// Such as "29.5", which is how many nights the page says that a row has.
+pub fn wall_width(tab: BrowserTab) -> Text { tab.texts(css(".row-length"))[0].cut(' ').0 }
 
 pub fn help_link(tab: BrowserTab) -> Text {
   tab.click("How to play")
@@ -42,6 +62,8 @@ pub fn drag_edge(tab: BrowserTab, nights: F64) {
   wait(2s)
 }
 
+pub fn drag_edge_to(tab: BrowserTab, width: F64) { drag_edge(tab, width - number(wall_width(tab))) }
+
 pub fn tile_of(tab: BrowserTab, date: Str) -> DrawnTile { drawn_tiles(tab)[night_of(date)] }
 
 pub fn point_at_night(tab: BrowserTab, date: Str) {
@@ -53,6 +75,15 @@ pub fn click_night(tab: BrowserTab, date: Str) {
   point_at_night(tab, date)
   tab.pointer_down()
   tab.pointer_up()
+}
+
+// Points at a night, or taps it. Returns what the page then says and how many things it draws,
+// leaving out that date, which has to have its year.
+pub fn page_at(tab: BrowserTab, date: Str, should_tap: Bool = false) -> (Text, Int) {
+  if should_tap { click_night(tab, date) } else { point_at_night(tab, date) }
+  words = tab.screen() + attribute(tab, css("#wall"), "aria-valuetext")
+  expect words.contains(date)
+  (words.replace(date.cut(',').0, ""), tab.count(css("main *")))
 }
 
 // Puts a finger on a night, and keeps it there.

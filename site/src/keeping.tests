@@ -1,8 +1,8 @@
 import random
-import test_tabs { BrowserTab, css, open_blank_tab, role, wait }
+import test_tabs { BrowserTab, css, role, wait }
 import ./helpers {
-  berths, click_night, dates, help_link, open_the_open_sea, open_voyage, point_at_night,
-  race_a_friend, race_to, reef_name, skip_reef, wait_for_catch,
+  Setup, berths, click_night, dates, help_link, open_the_open_sea, open_voyage, open_with,
+  point_at_night, race_a_friend, race_to, reef_name, skip_reef, wait_for_catch, wall_width,
 }
 
 with test_tabs
@@ -104,10 +104,7 @@ test "if what was kept is nonsense, the address's voyage starts at its first ree
 
 test "with the browser's storage full, a voyage is played to its tally, and nothing is said" {
   set_time_limit(240s)
-  tab = open_blank_tab()
-  tab.set_storage_full(true)
-  tab.visit("/?voyage=7")
-  tab.set_frame_rate(4)
+  tab = open_with(Setup { is_storage_full: true })
   race_to(tab, "21 October")
   tab.click("Sail on to Plum Shoals")
   for _ in 0..3 { skip_reef(tab) }
@@ -148,8 +145,6 @@ test "a reload doesn't give the plumb line back, at its own reef or the next" {
   expect tab.is_disabled("Lower the plumb line") and tab.is_visible("is copying the last date")
 }
 
-fn width(tab: BrowserTab) -> Text { tab.texts(css(".row-length"))[0].cut(' ').0 }
-
 fn has_line(tab: BrowserTab) -> Bool { tab.count(css(".plumb")) == 1 }
 
 test "a reload in a race keeps the fold and its plumb line" {
@@ -158,7 +153,7 @@ test "a reload in a race keeps the fold and its plumb line" {
   for _ in 0..21 { tab.click("Shorter rows") }
   tab.click("Launch the canoes")
   reload(tab)
-  expect width(tab) == "29.5" and has_line(tab) and tab.count(role(:timer)) == 1
+  expect wall_width(tab) == "29.5" and has_line(tab) and tab.count(role(:timer)) == 1
   click_night(tab, "21 October")
   wait(20s)
   wait_for_catch(tab)
@@ -170,14 +165,18 @@ test "on the open sea, a reload keeps the fold, and shows the line only once it'
   tab = open_the_open_sea()
   for _ in 0..4 { tab.click("Shorter rows") }
   reload(tab)
-  expect width(tab) == "38.0" and not has_line(tab) and not tab.has_text(css(".coach"), "March")
+  expect wall_width(tab) == "38.0"
+    and not has_line(tab)
+    and not tab.has_text(css(".coach"), "March")
   tab.click("Lower the plumb line")
   reload(tab)
-  expect width(tab) == "31.0" and has_line(tab) and tab.is_visible("They line up!")
+  expect wall_width(tab) == "31.0" and has_line(tab) and tab.is_visible("They line up!")
   expect tab.texts(css(".coach strong")) == ["27 March", "21 April"]
   skip_reef(tab)
   reload(tab)
-  expect reef_name(tab) == "Squall Reach Reef 2 of 4" and width(tab) == "39.0" and not has_line(tab)
+  expect reef_name(tab) == "Squall Reach Reef 2 of 4"
+    and wall_width(tab) == "39.0"
+    and not has_line(tab)
 }
 
 test "changing rival keeps the fold of the same reef, and changing seas doesn't" {
@@ -185,9 +184,9 @@ test "changing rival keeps the fold of the same reef, and changing seas doesn't"
   tab = open_voyage()
   for button in ["Shorter rows", "Play a friend"] { tab.click(button) }
   reload(tab)
-  expect width(tab) == "39.5"
+  expect wall_width(tab) == "39.5"
   tab.click("Sail the open sea")
-  expect width(tab) == "40.0"
+  expect wall_width(tab) == "40.0"
 }
 
 test "Rufus's study goes on after a reload, though changing rival starts it again" {
@@ -241,18 +240,13 @@ const at_the_sound = `{"number":7,"rival":"neighbor","sea":"open",`
   + `"left_behind":[{"mango":1552,"taro":1545},{"taro":1620}],`
   + `"play":{"stage":"studying","canoes":{},"anchored":[],"examined":[]},"seconds_studied":3}`
 
-fn open_with(kept: Str) -> BrowserTab {
-  tab = open_blank_tab()
-  tab.store(:tab, "voyage", kept)
-  tab.visit("/?voyage=7&sea=open")
-  tab.set_frame_rate(4)
-  wait(500ms)
-  tab
+fn open_from_save(kept: Str) -> BrowserTab {
+  open_the_open_sea(setup: Setup { stored: [(:tab, "voyage", kept)] })
 }
 
 test "the marks that were examined stay known, and no others become so" {
   set_time_limit(120s)
-  tab = open_with(at_the_sound)
+  tab = open_from_save(at_the_sound)
   expect reef_name(tab) == "Jellyfish Sound Reef 3 of 4" and totals(tab) == ["5", "1"]
   for date in ["2 September, year 2", "27 June, year 3"] { point_at_night(tab, date) }
   tab.hover(css("h2"))
@@ -263,10 +257,11 @@ test "the marks that were examined stay known, and no others become so" {
 
 test "a save from before folds were kept opens at its reef's width, or the month after a catch" {
   set_time_limit(120s)
-  studying = open_with(at_the_sound)
-  expect width(studying) == "39.0" and not has_line(studying)
-  landed =
-    open_with(at_the_sound.replace(`"studying","canoes":{}`, `"landed","canoes":{"taro":1500}`))
+  studying = open_from_save(at_the_sound)
+  expect wall_width(studying) == "39.0" and not has_line(studying)
+  landed = open_from_save(
+    at_the_sound.replace(`"studying","canoes":{}`, `"landed","canoes":{"taro":1500}`)
+  )
   expect has_line(landed)
 }
 
@@ -279,7 +274,10 @@ test "what's kept is dropped if it's cut short, or if it breaks a rule" {
     (`"studying"`, `"landed"`),
     (`:3}`, `:9223372036854775807}`),
   )
-  expect_a_fresh_start(open_with(at_the_sound.replace(sound, damaged)), first_reef: "Bare Passage")
+  expect_a_fresh_start(
+    open_from_save(at_the_sound.replace(sound, damaged)),
+    first_reef: "Bare Passage",
+  )
 }
 
 test "a number that JavaScript would round is kept exactly" {
@@ -384,13 +382,12 @@ test "however a tab moves among a voyage's pages, each shows it as it was last p
 
 test "whatever the browser has kept, and whenever it fills up, no button brings up a warning" {
   set_time_limit(240s)
-  tab = open_blank_tab()
   kept = each("true", "false", "worms")
-  tab.store(:local, "muted", kept)
-  for name in ["voyage", "visit ?voyage=7"] { tab.store(:tab, name, kept) }
-  tab.set_storage_full(each(false, true))
-  tab.visit("/?voyage=7")
-  tab.set_frame_rate(4)
+  tab = open_with(Setup {
+    stored: [(:local, "muted", kept), (:tab, "voyage", kept), (:tab, "visit ?voyage=7", kept)],
+    is_storage_full: each(false, true),
+  })
+
   tab.set_storage_full(true)
   for button in [
     "Shorter rows", "Play a friend", "Sail the open sea", "Lower the plumb line", "How to play",

@@ -1,6 +1,6 @@
 import test_tabs { BrowserTab, css, wait }
 import ./helpers {
-  attribute, click_night, drag_edge, drawn_tiles, open_voyage, point_at_night, race_to, sail_past,
+  attribute, drag_edge, drawn_tiles, open_voyage, page_at, point_at_night, race_to, sail_past,
   tile_of, tile_under, wait_for_catch,
 }
 import ./nights { night_of }
@@ -68,18 +68,10 @@ test "next year's tiles give nothing away" {
   expect attribute(tab, css(".moonglade"), "opacity") == "0"
 }
 
-// What the page says, and how many things it draws, after a tap on a day of next October. The date
-// itself is left out.
-fn page_after_tapping(tab: BrowserTab, day: Int) -> (Text, Int) {
-  click_night(tab, "{day} October")
-  words = tab.screen() + attribute(tab, css("#wall"), "aria-valuetext")
-  expect words.contains("{day} October, year 5")
-  (words.replace("{day} October", ""), tab.count(css("main *")))
-}
-
 // The palolo will rise on 21 October.
 fn expect_no_hint(tab: BrowserTab) {
-  expect page_after_tapping(tab, 21) == page_after_tapping(tab, 20)
+  on_the_rising = page_at(tab, "21 October, year 5", should_tap: true)
+  expect on_the_rising == page_at(tab, "20 October, year 5", should_tap: true)
   expect not tab.screen().contains("21 October")
   october = drawn_tiles(tab)[night_of("1 October")..=night_of("31 October")]
   expect october.all(tile => tile.lightness == 98.0)

@@ -1,7 +1,5 @@
-import test_tabs { BrowserTab, css, wait }
-import ./helpers {
-  attribute, drawn_tiles, marked_nights, point_at_night, race_to, sail_past, tile_of,
-}
+import test_tabs { css, wait }
+import ./helpers { attribute, drawn_tiles, marked_nights, page_at, race_to, sail_past, tile_of }
 import ./nights { night_of, nights_during, nights_of }
 
 with test_tabs
@@ -15,14 +13,6 @@ const stormy_nights = nights_during([
 ])
 
 const grey = 46.0
-
-// What the page says, and how many things it draws, leaving out the date of the night that's shown.
-fn page_at(tab: BrowserTab, date: Str) -> (Text, Int) {
-  point_at_night(tab, date)
-  words = tab.screen() + attribute(tab, css("#wall"), "aria-valuetext")
-  expect words.contains(date)
-  (words.replace(date.cut(',').0, ""), tab.count(css("main *")))
-}
 
 test "Squall Reach shows four storms and three risings, until the catch clears them" {
   set_time_limit(240s)

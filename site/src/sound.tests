@@ -1,7 +1,7 @@
-import test_tabs { css, open_blank_tab, role, wait }
+import test_tabs { css, role, wait }
 import ./helpers {
-  berths, click_night, drag_edge, open_the_open_sea, open_voyage, point_at_night, race_to,
-  sail_past,
+  Setup, berths, click_night, drag_edge_to, open_the_open_sea, open_voyage, open_with,
+  point_at_night, race_to, sail_past,
 }
 
 with test_tabs, Speaker = FakeSpeaker {}
@@ -39,8 +39,7 @@ test "on the open sea, the month chimes only with the plumb line" {
   set_time_limit(120s)
   tab = open_the_open_sea()
   click_night(tab, "1 January, year 1")
-  width = helpers.number(tab.texts(css(".row-length"))[0].cut(' ').0)
-  expect not listen(() => drag_edge(tab, 31.0 - width)).has(523.25)
+  expect not listen(() => drag_edge_to(tab, 31.0)).has(523.25)
   tab.pointer_up()
   expect tab.is_visible("31.0 nights a row")
   expect listen(() => tab.click("Lower the plumb line")).has(523.25)
@@ -92,9 +91,7 @@ test "a first drag by finger saves up no clatter, and there's sound once the fin
 
 test "with storage full, Mute silences the game without a word, and covers no tile" {
   set_time_limit(120s)
-  tab = open_blank_tab()
-  tab.set_storage_full(true)
-  tab.visit("/?voyage=7")
+  tab = open_with(Setup { is_storage_full: true })
   tab.click("Mute")
   wait(1s)
   expect tab.texts(role(:alert)).all(text => text.is_empty())

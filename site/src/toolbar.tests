@@ -1,7 +1,7 @@
-import test_tabs { css, open_blank_tab }
+import test_tabs { css }
 import ./helpers {
-  expect_a_tidy_dialog, help_link, open_link, open_the_open_sea, open_voyage, race_to, reef_name,
-  skip_reef,
+  Setup, expect_a_tidy_dialog, help_link, open_link, open_the_open_sea, open_voyage, race_to,
+  reef_name, skip_reef,
 }
 
 with test_tabs
@@ -54,9 +54,7 @@ test "the tally names the open sea's reefs, and sails again there or on the calm
 
 test "the toolbar keeps clear of the title and the moon, at any width" {
   set_time_limit(120s)
-  tab = open_blank_tab()
-  if each(false, true) { tab.add_touch_screen() }
-  tab.visit("/?voyage=7&sea=open")
+  tab = open_the_open_sea(setup: Setup { has_touch_screen: each(false, true) })
   for width in [320, 360, 861, 1061, 1280] {
     tab.resize(width, 800)
     (title, moon) = (tab.bounding_box(css("h1")), tab.bounding_box(css(".moon .unlit")))
