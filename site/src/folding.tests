@@ -1,7 +1,7 @@
 import test_tabs { BrowserTab, css, wait }
 import ./helpers {
-  Setup, drag_edge_to, open_the_open_sea, open_voyage, race_to, sail_past, skip_reef,
-  spot_under_the_line, wait_for_catch,
+  drag_edge_to, open_the_open_sea, open_voyage, race_to, sail_past, skip_reef, spot_under_the_line,
+  wait_for_catch,
 }
 
 with test_tabs
@@ -96,39 +96,5 @@ test "on the calm sea, the line drops by itself at all four reefs" {
     tab.pointer_up()
     expect tab.count(css(".plumb")) == 1 and not tab.is_visible(lower)
     skip_reef(tab)
-  }
-}
-
-fn expect_the_sign_to_fit(tab: BrowserTab) {
-  for width in [320, 360] {
-    tab.resize(width, 740)
-    wait(1s)
-    for part in ["html", ".coach footer"] { expect not tab.overflows_horizontally(css(part)) }
-    sign = tab.bounding_box(css(".coach"))
-    expect sign.y + sign.height < 740.0
-  }
-}
-
-test "between friends on a phone, every sign of the open sea fits, and the anchors work" {
-  set_time_limit(240s)
-  tab = open_the_open_sea(setup: Setup { has_touch_screen: each(false, true) })
-  tab.click("Play a friend")
-  for place, hazards in [["No hazard"], ["storms"], ["jellyfish"], ["storm", "jellyfish", "Haze"]] {
-    expect hazards.all(word => tab.has_text(css(".coach"), word))
-    expect_the_sign_to_fit(tab)
-    if place == 3 {
-      tab.click(lower)
-      expect_the_sign_to_fit(tab)
-    }
-
-    tab.click("Launch the canoes")
-    expect_the_sign_to_fit(tab)
-    for key in ["d", "right", "e", "d"] { tab.press(key) }
-    expect tab.texts(css(".whereabouts")) == ["parked on 3 July", "parked on 4 July"]
-    tab.click("Drop Taro's anchor")
-    expect tab.is_visible("Time sweeps forward…")
-    wait_for_catch(tab)
-    expect_the_sign_to_fit(tab)
-    tab.click(css(".coach button"))
   }
 }

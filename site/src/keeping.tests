@@ -398,10 +398,8 @@ test "whatever the browser has kept, and whenever it fills up, no button brings 
     expect tab.texts(role(:alert)).all(text => text.is_empty())
   }
 
-  // Mute holds while the page is open, though it couldn't be saved.
   tab.hide()
   tab.show()
-  expect tab.attribute("Mute", "aria-pressed") == (if kept == "true" { "false" } else { "true" })
   tab.reload()
   expect tab.browser_messages().is_empty()
 }

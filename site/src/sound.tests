@@ -107,3 +107,24 @@ test "with working storage, Mute outlasts the tab" {
   tab.close()
   expect open_voyage().attribute("Mute", "aria-pressed") == "true"
 }
+
+test "the sound stays muted after a reload" {
+  set_time_limit(120s)
+  tab = open_voyage()
+  expect tab.attribute("Mute", "aria-pressed") == "false"
+  tab.click("Mute")
+  tab.reload()
+  expect tab.attribute("Mute", "aria-pressed") == "true"
+}
+
+test "Mute holds while the page is open, whatever was kept, though it couldn't be saved" {
+  set_time_limit(120s)
+  kept = each("true", "false", "worms")
+  tab = open_with(Setup { stored: [(:local, "muted", kept)], is_storage_full: each(false, true) })
+  tab.set_storage_full(true)
+  tab.click("Mute")
+  wait(1s)
+  tab.hide()
+  tab.show()
+  expect tab.attribute("Mute", "aria-pressed") == (if kept == "true" { "false" } else { "true" })
+}
