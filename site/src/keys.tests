@@ -1,3 +1,8 @@
+import test_tabs { BrowserTab, css, wait }
+import ./helpers { berths, click_night, drag_edge, open_voyage, race_a_friend }
+
+with test_tabs
+
 // A page test can't give a key's position, so these ask what a key means.
 fn meaning(key: Str, code: Str) -> Move? { move_for(KeyEvent { key, code }, :friend) }
 
@@ -66,4 +71,114 @@ test "between friends, a key means the same with Shift held, whatever it then ty
 test "Shift gives no meaning to Dvorak's punctuation, or to a Latin letter that has none" {
   (key, code) = each(("<", "KeyW"), (">", "KeyE"), ("Q", "KeyA"), ("É", "KeyW"))
   expect move_for(KeyEvent { key, code, shift: true }, :friend) is none
+}
+
+test "nobody can paddle while a dialog has stopped the clock" {
+  set_time_limit(120s)
+  tab = race_a_friend()
+  tab.press("d")
+  for button in ["How to play", "Play Rufus"] {
+    tab.click(button)
+    for key in ["d", "right", "escape"] { tab.press(key) }
+    wait(1s)
+    expect berths(tab) == ["3 July", "paddling out"]
+  }
+}
+
+test "friends have their own keys, and one canoe hops over the other" {
+  set_time_limit(120s)
+  tab = race_a_friend()
+  tab.press("d")
+  tab.press("right")
+  expect berths(tab) == ["3 July", "4 July"]
+  for key in ["d", "s", "up"] { tab.press(key) }
+  expect berths(tab) == ["14 August", "25 May"]
+}
+
+test "Taro can paddle while Mango is dragging the wall's edge" {
+  set_time_limit(120s)
+  tab = race_a_friend()
+  drag_edge(tab, -3.0)
+  tab.press("right")
+  expect berths(tab) == ["paddling out", "3 July"] and tab.is_visible("37.0 nights a row")
+}
+
+test "all eight keys paddle, whichever control the pointer is holding or has just let go of" {
+  set_time_limit(240s)
+  tab = race_a_friend()
+  click_night(tab, "21 May")
+  click_night(tab, "29 August")
+  for control in [css(".handle"), "Mute", "4 October, year 1", css(".coach h3"), css("#wall")] {
+    tab.hover(control)
+    tab.pointer_down()
+    expect_keys_to_paddle(tab)
+    tab.pointer_up()
+    expect_keys_to_paddle(tab)
+    tab.finger_down(control, 12.0, 12.0)
+    tab.cancel_touch()
+    expect_keys_to_paddle(tab)
+  }
+}
+
+// Takes each canoe round a square, and back to where it was.
+fn expect_keys_to_paddle(tab: BrowserTab) {
+  for key in ["d", "s", "right", "down"] { tab.press(key) }
+  expect berths(tab) == ["1 July", "9 October"]
+  for key in ["a", "w", "left", "up"] { tab.press(key) }
+  expect berths(tab) == ["21 May", "29 August"]
+}
+
+test "friends paddle and anchor with Shift held, and after Tab has moved the focus to the edge" {
+  set_time_limit(120s)
+  tab = race_a_friend()
+  for date in ["18 October", "28 October"] { click_night(tab, date) }
+  tab.key_down("shift")
+  for key in ["right", "d"] { tab.press(key) }
+  tab.key_up("shift")
+  expect berths(tab) == ["19 October", "29 October"]
+  tab.press("tab")
+  expect tab.is_focused(css(".handle"))
+  tab.press("right")
+  expect berths(tab) == ["19 October", "30 October"] and tab.is_visible("40.0 nights a row")
+  tab.press("shift+l")
+  expect tab.is_disabled("Drop Taro's anchor") and tab.is_enabled("Drop Mango's anchor")
+}
+
+test "friends' keys paddle and do nothing else, at every stop of Tab, with Shift or without" {
+  set_time_limit(240s)
+  tab = race_a_friend()
+  for date in ["21 May", "29 August"] { click_night(tab, date) }
+  tab.resize(360, 500)
+  if each(false, true) { tab.key_down("shift") }
+
+  // The wall's own text is the date under its cursor.
+  control = css(":focus:not(#wall)")
+
+  // This is once round the page, and a little more.
+  for _ in 0..18 {
+    tab.press("tab")
+    (wall, focused) = (tab.bounding_box(css(".wall")), tab.texts(control))
+    expect_keys_to_paddle(tab)
+    for key in ["down", "right", "ctrl+d", "alt+d", "meta+d", "ctrl+right"] { tab.press(key) }
+    expect berths(tab) == ["21 May", "9 October"] and tab.is_visible("40.0 nights a row")
+    expect tab.bounding_box(css(".wall")) == wall and tab.texts(control) == focused
+    for key in ["up", "left"] { tab.press(key) }
+  }
+}
+
+test "Taro's keys work after Mango's has disabled the button that has the focus" {
+  set_time_limit(120s)
+  tab = race_a_friend()
+  tab.press("d")
+  tab.press_in("Drop Mango's anchor", "e")
+  tab.press("right")
+  expect berths(tab) == ["3 July", "4 July"] and tab.is_disabled("Drop Mango's anchor")
+}
+
+test "against Rufus, Shift still stops a key, and the edge still takes the arrows" {
+  set_time_limit(120s)
+  tab = open_voyage()
+  tab.click("Launch the canoes")
+  for key in ["d", "shift+d", "shift+right", "tab", "right"] { tab.press(key) }
+  expect berths(tab)[0] == "3 July" and tab.is_visible("40.5 nights a row")
 }
