@@ -45,6 +45,8 @@ pub fn dates(tab: BrowserTab) -> List<Text> { tab.texts(css(".logbook :is(.date,
 // Such as "29.5", which is how many nights the page says that a row has.
 pub fn wall_width(tab: BrowserTab) -> Text { tab.texts(css(".row-length"))[0].cut(' ').0 }
 
+pub fn totals(tab: BrowserTab) -> List<Text> { tab.texts(css(".total b")) }
+
 pub fn help_link(tab: BrowserTab) -> Text {
   tab.click("How to play")
   link = attribute(tab, role(:link), "href")

@@ -2,7 +2,7 @@ import random
 import test_tabs { BrowserTab, css, role, wait }
 import ./helpers {
   Setup, berths, click_night, dates, help_link, open_the_open_sea, open_voyage, open_with,
-  point_at_night, race_a_friend, race_to, reef_name, skip_reef, wait_for_catch, wall_width,
+  point_at_night, race_a_friend, race_to, reef_name, skip_reef, totals, wait_for_catch, wall_width,
 }
 
 with test_tabs
@@ -11,8 +11,6 @@ fn reload(tab: BrowserTab) {
   tab.reload()
   wait(500ms)
 }
-
-fn totals(tab: BrowserTab) -> List<Text> { tab.texts(css(".total b")) }
 
 fn paddlers(tab: BrowserTab) -> List<Text> { tab.texts(css(".score strong")) }
 
@@ -179,6 +177,50 @@ test "on the open sea, a reload keeps the fold, and shows the line only once it'
     and not has_line(tab)
 }
 
+test "a reload keeps a fold away from the lowered line, which comes back with the month" {
+  set_time_limit(120s)
+  tab = open_the_open_sea()
+  for button in ["Lower the plumb line", "Longer rows", "Longer rows"] { tab.click(button) }
+  reload(tab)
+  expect wall_width(tab) == "32.0" and not has_line(tab) and tab.is_disabled("Lower the plumb line")
+  expect not tab.has_text(css(".coach"), "March")
+  for _ in 0..2 { tab.click("Shorter rows") }
+  wait(2s)
+  expect wall_width(tab) == "31.0" and has_line(tab)
+  expect tab.texts(css(".coach strong")) == ["27 March", "21 April"]
+}
+
+test "a reload keeps a fold that was made after the catch, and the line is still unspent" {
+  set_time_limit(120s)
+  tab = open_the_open_sea()
+  race_to(tab, "3 April")
+  tab.click("Longer rows")
+  reload(tab)
+  expect wall_width(tab) == "31.5" and not has_line(tab) and totals(tab) == ["5", "0"]
+  tab.click("Sail on to Squall Reach")
+  expect wall_width(tab) == "39.0" and tab.is_enabled("Lower the plumb line")
+}
+
+test "a reload behind the final tally closes it, and keeps each of its lines" {
+  set_time_limit(240s)
+  tab = open_voyage()
+  for date in ["21 October", "28 November", "13 June", "8 July"] {
+    race_to(tab, date)
+    tab.click(css(".coach button"))
+  }
+
+  expect tab.count(role(:dialog)) == 1
+  reload(tab)
+  expect reef_name(tab) == "Far Indigo Reef 4 of 4" and totals(tab) == ["20", "0"]
+  expect tab.count(role(:dialog)) == 0
+  tab.click("See the final tally")
+  expect tab.is_visible("You win, 20 buckets to 0!")
+  expect tab.texts(css("td:nth-child(4)"))
+    == ["0 (17 nights late)", "0 (27 nights late)", "0 (20 nights late)", "0 (17 nights early)"]
+  tab.click("Back to the wall")
+  expect tab.count(role(:dialog)) == 0 and totals(tab) == ["20", "0"]
+}
+
 test "changing rival keeps the fold of the same reef, and changing seas doesn't" {
   set_time_limit(120s)
   tab = open_voyage()
@@ -336,6 +378,26 @@ test "Back doesn't give the plumb line back" {
   expect tab.is_disabled("Lower the plumb line")
   reload(tab)
   expect tab.is_disabled("Lower the plumb line")
+}
+
+test "a race between friends goes on after Back, and its catch stands after Forward" {
+  set_time_limit(120s)
+  tab = open_voyage()
+  hold_pages_in_memory(tab)
+  tab.visit("/?voyage=7&from=chat")
+  for button in ["Play a friend", "Shorter rows", "Shorter rows"] { tab.click(button) }
+  wait(2s)
+  tab.click("Launch the canoes")
+  for date in ["21 October", "18 October"] { click_night(tab, date) }
+  tab.press("e")
+  travel(tab, -1)
+  expect tab.count(role(:timer)) == 1 and wall_width(tab) == "39.0"
+  for stroke in ["d", "right"] { tab.press(stroke) }
+  expect berths(tab) == ["21 October", "19 October"]
+  tab.press("l")
+  wait_for_catch(tab)
+  travel(tab, 1)
+  expect paddlers(tab) == ["Mango", "Taro"] and totals(tab) == ["5", "0"]
 }
 
 // What a player would miss, or would learn, if leaving the page changed it.

@@ -1,5 +1,8 @@
 import test_tabs { BrowserTab, css, wait }
-import ./helpers { berths, click_night, drag_edge, open_voyage, race_a_friend }
+import ./helpers {
+  berths, click_night, drag_edge, drag_edge_to, open_voyage, race_a_friend, totals, wait_for_catch,
+  wall_width,
+}
 
 with test_tabs
 
@@ -181,4 +184,54 @@ test "against Rufus, Shift still stops a key, and the edge still takes the arrow
   tab.click("Launch the canoes")
   for key in ["d", "shift+d", "shift+right", "tab", "right"] { tab.press(key) }
   expect berths(tab)[0] == "3 July" and tab.is_visible("40.5 nights a row")
+}
+
+test "against Rufus, the keys paddle while the edge is held, and after it's let go" {
+  set_time_limit(120s)
+  tab = open_voyage()
+  tab.click("Launch the canoes")
+  click_night(tab, "29 August")
+  drag_edge_to(tab, 37.0)
+  for key in ["right", "d"] { tab.press(key) }
+  expect berths(tab)[0] == "31 August" and wall_width(tab) == "37.0"
+  tab.pointer_up()
+  tab.press("down")
+  expect berths(tab)[0] == "7 October"
+}
+
+test "against Rufus, an edge that has the focus takes just left and right, and only until a drag" {
+  set_time_limit(120s)
+  tab = open_voyage()
+  tab.click("Launch the canoes")
+  click_night(tab, "29 August")
+  for key in ["down", "d", "left"] { tab.press_in(css(".handle"), key) }
+  expect berths(tab)[0] == "9 October" and wall_width(tab) == "39.5"
+  drag_edge_to(tab, 37.0)
+  tab.pointer_up()
+  tab.press("left")
+  expect berths(tab)[0] == "8 October" and wall_width(tab) == "37.0"
+}
+
+test "against Rufus, a key paddles once when the button that has the focus has been disabled" {
+  set_time_limit(120s)
+  tab = open_voyage()
+  tab.click("Launch the canoes")
+  click_night(tab, "29 August")
+  for _ in 0..4 { tab.press_in("Longer rows", "enter") }
+  tab.press("right")
+  expect berths(tab)[0] == "30 August" and tab.is_disabled("Longer rows")
+}
+
+test "once the friends' race is over, the arrows scrub and refold again" {
+  set_time_limit(120s)
+  tab = race_a_friend()
+  for date in ["18 October", "28 October"] { click_night(tab, date) }
+  for key in ["e", "l"] { tab.press(key) }
+  wait_for_catch(tab)
+  expect totals(tab) == ["3", "0"]
+  tab.press("left")
+  expect tab.texts(css(".caption strong")) == ["20 October, year 5"]
+  expect berths(tab) == ["3 nights early", "7 nights late"]
+  for key in ["tab", "left"] { tab.press(key) }
+  expect wall_width(tab) == "39.5"
 }

@@ -1,3 +1,5 @@
+import codec
+import sha256
 import ./calendar { date }
 import ./hazards { Hazards, Storm }
 import ./nights { night_of }
@@ -141,6 +143,26 @@ test "neither the study nor the line of one reef helps him at the next" {
   play_round(edit voyage, 0)
   voyage.sail_on()
   expect voyage.way() == :copying and voyage.rufus_after(0) == "10 June"
+}
+
+// People have links to these voyages, so the digest must never be brought up to date.
+test "an old link gives the Rufus that it always did, on either sea and after any study" {
+  set_time_limit(120s)
+  var berths = List<Text>()
+  for number in 0..25 {
+    for sea in Sea.all {
+      for seconds in [0, 15, 30, 50] {
+        var voyage = Voyage(number, :neighbor, sea: sea)
+        for _ in Leg.all {
+          berths.push(voyage.rufus_after(seconds) else panic("he has parked"))
+          play_round(edit voyage, none)
+          voyage.sail_on()
+        }
+      }
+    }
+  }
+
+  expect codec.hex(sha256.sha256(berths.join("\n"))[..8]) == "8a2405ac4f9f3729"
 }
 
 type Move = study | examine | refold | lower_line | launch | park(Side) | drop_anchor(Side) | finish
