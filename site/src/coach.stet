@@ -126,7 +126,7 @@ view Racing() {
       <button
         class="primary"
         disabled={not game.round.are_both_parked()}
-        on.click={game.drop_anchors()}
+        on.click={game.end_race_early()}
       >
         "Drop anchors"
       </button>

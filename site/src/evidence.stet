@@ -8,16 +8,26 @@ pub data Span { least: Int, most: Int }
 
 pub fn Span.has(self, value: Int) -> Bool { @least <= value <= @most }
 
+fn span_of(nights: [Night], measure: fn(Night) -> Int) -> Span {
+  require 3 <= nights.size <= 4
+
+  (a, b) = (measure(nights[0]), measure(nights[1]))
+  (c, d) = (measure(nights[2]), measure(nights[nights.size - 1]))
+  Span { least: min(min(a, b), min(c, d)), most: max(max(a, b), max(c, d)) }
+}
+
+// How many slivers lie between the leftmost and the rightmost of some risings, or of some glows.
+pub fn scatter_of(nights: [Night], fold: Fold) -> Int {
+  require 3 <= nights.size <= 4
+
+  offsets = span_of(nights, night => offset_of(night, fold))
+  offsets.most - offsets.least
+}
+
 // `risings` are those that were seen, from the oldest to the most recent.
 pub data Evidence { month: LunarMonth, risings: List<Night> } where 3 <= risings.size <= 4
 
 pub fn Evidence.latest(self) -> Night { @risings[@risings.size - 1] }
-
-fn Evidence.span(self, measure: fn(Night) -> Int) -> Span {
-  (a, b) = (measure(@risings[0]), measure(@risings[1]))
-  (c, d) = (measure(@risings[2]), measure(@latest()))
-  Span { least: min(min(a, b), min(c, d)), most: max(max(a, b), max(c, d)) }
-}
 
 // The earliest and the latest days of the year on which the palolo were seen to rise.
 pub fn Evidence.season(self) -> Span {
@@ -25,11 +35,13 @@ pub fn Evidence.season(self) -> Span {
   claim any night in @risings { day_of(night) == result.least }
   claim any night in @risings { day_of(night) == result.most }
 
-  @span(night => day_of(night))
+  span_of(@risings, night => day_of(night))
 }
 
 // How far along their rows the leftmost and the rightmost of the risings are.
-pub fn Evidence.offsets(self, fold: Fold) -> Span { @span(night => offset_of(night, fold)) }
+pub fn Evidence.offsets(self, fold: Fold) -> Span {
+  span_of(@risings, night => offset_of(night, fold))
+}
 
 // How many slivers lie between those two.
 pub fn Evidence.scatter(self, fold: Fold) -> Int {
@@ -41,8 +53,7 @@ pub fn Evidence.scatter(self, fold: Fold) -> Int {
     any b in @risings { offset_of(a, fold) - offset_of(b, fold) == result }
   }
 
-  offsets = @offsets(fold)
-  offsets.most - offsets.least
+  scatter_of(@risings, fold)
 }
 
 // Where the plumb line hangs, on a wall that's folded at the lunar month.

@@ -57,7 +57,7 @@ pub fn drop_anchor(side: Side) {
   if not is_clock_stopped() { @current.drop_anchor(side) }
 }
 
-pub fn drop_anchors() { @current.drop_anchors() }
+pub fn end_race_early() { @current.end_race_early() }
 
 pub fn sail_on() { @current.sail_on() }
 

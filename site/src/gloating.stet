@@ -1,6 +1,6 @@
 // What Rufus has to say for himself.
-import ./neighbor { Hunch }
-import ./reading { Way }
+import ./calm_rufus { Hunch }
+import ./open_rufus { Way }
 import ./voyage { Haul, Voyage }
 
 // Each list has a line for every reef, so he doesn't repeat himself within a voyage.

@@ -22,7 +22,8 @@ fn past_nights(is_wanted: fn(Night) -> Bool) -> List<Night> {
   List.filled_by(first_blank, night => Night.of(night) else panic("it's a night")).filter(is_wanted)
 }
 
-// This follows the ticket's words, a night at a time.
+// This follows README.md's rules for the open sea, a night at a time. It's kept apart from
+// `is_fair`, so that one slip can't change both.
 fn expect_a_fair_reef(found: Reef, leg: Leg) {
   (rule, hazards, month) = (found.secret_rule(), found.hazards(), found.month())
   stormy = past_nights(night => hazards.is_stormy(night))

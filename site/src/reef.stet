@@ -1,6 +1,6 @@
 // A reef is a rule whose past gives enough evidence to find its next rising.
 import ./calendar { NextYearNight, Night, Year, day_of, first_blank, past_years, slivers }
-import ./evidence { Evidence }
+import ./evidence { Evidence, scatter_of }
 import ./fold { Fold, crosses, offset_of }
 import ./hazards { Hazards }
 import ./moon { LunarMonth, Moon }
@@ -55,12 +55,12 @@ fn is_fair(rule: Rule, hazards: Hazards) -> Bool {
 fn are_fair_decoys(rule: Rule, hazards: Hazards) -> Bool {
   jellyfish = hazards.jellyfish else return true
   (month, width) = (rule.moon.month, jellyfish.moon.month)
-  glows = Evidence { month: width, risings: hazards.glows() }
+  glows = hazards.glows()
   (jellyfish.opening - rule.opening).abs() >= seasons_apart
-    and not glows.risings.any(night => hazards.is_stormy(night))
+    and not glows.any(night => hazards.is_stormy(night))
     and fold.settle(width, month) == width
-    and glows.scatter(width) < slivers
-    and glows.scatter(month) >= 3 * slivers
+    and scatter_of(glows, width) < slivers
+    and scatter_of(glows, month) >= 3 * slivers
 }
 
 // Returns none if what's seen of the past would leave a player guessing, or give the date away.

@@ -276,8 +276,8 @@ pub fn Round.drop_anchor(edit self, side: Side) {
   @anchored.push(side)
 }
 
-// Ends the race early, which can't be used to strand the other paddler on the beach.
-pub fn Round.drop_anchors(edit self) {
+// This anchors nobody, and can't be used to strand the other paddler on the beach.
+pub fn Round.end_race_early(edit self) {
   spec is_ready = old @stage is :racing(_)
     and every side: Side { (old @canoes).at(side) is not none }
   claim @stage == if is_ready { :sweeping } else { old @stage }

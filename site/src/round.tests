@@ -22,14 +22,14 @@ test "a canoe can be parked only while the clock runs" {
   expect round.stage == :sweeping and round.canoes.at(:mango) == night_of("21 May")
 }
 
-test "a tile holds one canoe, and the anchors wait for both" {
+test "a tile holds one canoe, and the race can't end early until both have parked" {
   var round = racing(10)
   round.park(:mango, night_of("21 May"))
   round.park(:taro, night_of("21 May"))
-  round.drop_anchors()
+  round.end_race_early()
   expect round.stage == :racing(10)
   round.park(:taro, night_of("22 May"))
-  round.drop_anchors()
+  round.end_race_early()
   expect round.stage == :sweeping
 }
 

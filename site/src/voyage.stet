@@ -4,9 +4,9 @@ import random
 import ./atlas { Leg }
 import ./calendar { NextYearNight, Night }
 import ./fold { Fold }
-import ./neighbor { Hunch }
+import ./calm_rufus { Hunch }
 import ./open_sea
-import ./reading { Way }
+import ./open_rufus { Way }
 import ./reef { Reef }
 import ./round { Play, Round, Stage }
 import ./rule { Rule }
@@ -45,7 +45,7 @@ pub type Voyage {
   claim if @rival == :neighbor {
     (@round.canoes.at(:taro) is none) == match @round.stage {
       :studying => true
-      :racing(seconds_left) => @leg.seconds - seconds_left < neighbor.paddling_seconds
+      :racing(seconds_left) => @leg.seconds - seconds_left < calm_rufus.paddling_seconds
       :sweeping | :landed => false
     }
   }
@@ -102,7 +102,7 @@ pub type Voyage {
   }
 
 // On every reef there's still time to answer Rufus's move.
-claim every leg: Leg { leg.seconds >= neighbor.paddling_seconds + 5 }
+claim every leg: Leg { leg.seconds >= calm_rufus.paddling_seconds + 5 }
 
 pub fn Voyage.new(number: Int, rival: Rival, sea: Sea = :calm) -> Voyage {
   claim never panics
@@ -276,7 +276,7 @@ pub proof fn going_back_changes_nothing(held: Voyage, latest: Voyage) {
 fn is_rufus_due(leg: Leg, stage: Stage) -> Bool {
   match stage {
     :studying => false
-    :racing(seconds_left) => seconds_left <= leg.seconds - neighbor.paddling_seconds
+    :racing(seconds_left) => seconds_left <= leg.seconds - calm_rufus.paddling_seconds
     :sweeping | :landed => true
   }
 }
@@ -300,7 +300,7 @@ pub fn Voyage.title(self, leg: Leg) -> Text {
 
 // The home reef is for learning on, so there the neighbor never catches on.
 pub fn Voyage.hunch(self) -> Hunch {
-  if @leg == :home { :lost } else { neighbor.hunch_after(@seconds_studied) }
+  if @leg == :home { :lost } else { calm_rufus.hunch_after(@seconds_studied) }
 }
 
 // On the open sea he has no hunches. He reads the wall, on the first reef too.
@@ -314,7 +314,7 @@ pub fn Voyage.way(self) -> Way {
       Way.copying
     }
 
-  reading.way_after(@seconds_studied, @line_lowered_at == @leg)
+  open_rufus.way_after(@seconds_studied, @line_lowered_at == @leg)
 }
 
 // This reef's haul, once it has been landed.
@@ -445,14 +445,15 @@ pub fn Voyage.drop_anchor(edit self, side: Side) {
   if @rival == :friend { @round.drop_anchor(side) }
 }
 
-// Rufus never moves once he has parked, so the player can end the race for both.
-pub fn Voyage.drop_anchors(edit self) {
+// Rufus never moves once he has parked, so the player can end the race for both. The sign calls
+// this "Drop anchors", but only friends have anchors.
+pub fn Voyage.end_race_early(edit self) {
   claim never panics
   spec is_ready =
     old @rival == :neighbor and old @round.stage is :racing(_) and old @round.are_both_parked()
   claim if is_ready { @round.stage == :sweeping } else { identical(self, old self) }
 
-  if @rival == :neighbor { @round.drop_anchors() }
+  if @rival == :neighbor { @round.end_race_early() }
 }
 
 pub fn Voyage.pass_night(edit self) {
@@ -512,7 +513,7 @@ pub fn Voyage.pass_second(edit self) {
   // On the open sea he parks where the seen risings lead him, or a night later if that's taken.
   // Following the line leads him to the very night, and copying never comes within one.
   claim if @sea == :open and @round.canoes != old @round.canoes {
-    wanted = reading.favorite(@round.reef.evidence(), @way())
+    wanted = open_rufus.favorite(@round.reef.evidence(), @way())
     berth = if @round.canoes.at(:mango) == some(wanted) { wanted + 1 } else { wanted }
     @round.canoes.at(:taro) == some(berth)
       and (@way() != :plumbing or wanted == @round.reef.next_rising())
@@ -537,7 +538,7 @@ pub fn Voyage.pass_second(edit self) {
   if @round.stage == :studying { @study() }
 
   // Rufus arrives as the last of his paddling seconds runs out.
-  arrival = @leg.seconds - neighbor.paddling_seconds + 1
+  arrival = @leg.seconds - calm_rufus.paddling_seconds + 1
   if @rival == :neighbor and @round.stage == :racing(arrival) {
     @round.park(:taro, @neighbors_choice())
   }
@@ -551,12 +552,12 @@ fn Voyage.study(edit self) { @seconds_studied += 1 }
 fn Voyage.neighbors_choice(self) -> NextYearNight {
   if @sea == :open {
     proof reading_a_fair_reef(@round.reef, @way())
-    return reading.choose(@round.reef.evidence(), @way(), @round.canoes.at(:mango))
+    return open_rufus.choose(@round.reef.evidence(), @way(), @round.canoes.at(:mango))
   }
 
   // The first streams of the voyage's number invent its reefs.
   var rng = random.stream(@number, Leg.all.size + Int(@leg))
-  neighbor.choose(
+  calm_rufus.choose(
     @round.reef.next_rising(),
     @hunch(),
     u16.wrap(rng.next()),
@@ -566,7 +567,7 @@ fn Voyage.neighbors_choice(self) -> NextYearNight {
 
 // On a fair reef, there's always a next night for him to take.
 proof fn reading_a_fair_reef(fair: Reef, way: Way) {
-  spec wanted = reading.favorite(fair.evidence(), way)
+  spec wanted = open_rufus.favorite(fair.evidence(), way)
   claim wanted < calendar.last_night
   claim if way == :plumbing { wanted == fair.next_rising() }
   claim if way == :copying { (wanted - fair.next_rising()).abs() >= 2 }
