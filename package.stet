@@ -11,7 +11,7 @@ limits site
   // Nor can it ask what a storm hides, or which marks are glows. It hears of those from a round.
   only site/src/round may use site/src/reef.Reef.past_risings
   only site/src/round, site/src/open_sea may use site/src/reef.Reef.hazards
-  only site/src/round, site/src/voyage, site/src/atlas, site/src/open_sea may use site/src/reef.Reef.evidence
+  only site/src/round, site/src/voyage, site/src/calm_sea, site/src/open_sea may use site/src/reef.Reef.evidence
 
   // Nor can it find them out by examining or plumbing a copy of the game.
   only site/src/voyage may use site/src/round.Round.new

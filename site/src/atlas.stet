@@ -1,109 +1,18 @@
-// The reefs of a voyage, which are invented from its number.
+// What the two seas share. Their reefs are invented in calm_sea.stet and open_sea.stet.
 import random { Rng }
-import ./calendar { Month, Night, Year, day_of, slivers }
+import ./calendar { slivers }
 import ./fold { Fold, offset_of }
 import ./moon { LunarMonth, Moon }
 import ./reef { Reef }
-import ./rule { Opening, Rule }
+import ./rule { Rule }
 
-// `hue` is that of the reef's glaze, and `seconds` is the time allowed for parking a canoe.
-pub table Leg | title: Str    | hue: Int | seconds: Int {
-  home        | "Home Lagoon" | 218      | 20
-  second      | "Plum Shoals" | 268      | 15
-  third       | "Kettle Bank" | 196      | 12
-  last        | "Far Indigo"  | 242      | 10
-}
-
-type ClearReef = Reef where not it.evidence().has_false_column()
-
-const home_month = 29_530
-
-// Each moon has a spare reef, in case none of the rules that are drawn for it is fair. They're made
-// as the page is built, so a bad one can't reach a player.
-const home_spare = spare_reef(home_month, Month.october.first_day)
-
-// None of these months goes evenly into a year, or into a few, so the risings jump about the
-// calendar. A link picks its moons by their places here, so adding or moving one changes old links.
-const strange_spares: List<ClearReef> = [
-  spare_reef(26_870, 70), spare_reef(27_130, 140), spare_reef(27_270, 200), spare_reef(31_470, 110),
-  spare_reef(28_970, 220), spare_reef(32_070, 260), spare_reef(34_430, 180),
-  spare_reef(34_870, 320),
-]
-
-fn spare_reef(month: LunarMonth, opening: Opening) -> ClearReef {
-  Reef.of(Rule { moon: Moon { month, head_start: 10 * slivers }, age: 22, opening })
-    else panic("a spare reef's rule has to be fair")
-}
-
-pub fn invent(voyage: Int, leg: Leg) -> Reef {
-  // Any number that a link gives has its reefs.
-  claim never panics
-  claim terminates
-
-  // Wherever the edge comes to rest, the risings stand in a column only if that's the lunar month.
-  claim every wanted: Int {
-    width = fold.settle(wanted, result.month())
-    (result.evidence().scatter(width) < slivers) == (width == result.month())
-  }
-
-  // The home reef has our own moon, and its worms rise in October.
-  claim if leg == :home {
-    result.month() == 29_530
-      and every year: Year { is_in_october(result.secret_rule().rising(year)) }
-  }
-
-  draw(voyage, leg, 1000)
-}
-
-spec fn is_in_october(night: Night) -> Bool {
-  Month.october.first_day <= day_of(night) < Month.november.first_day
-}
-
-// Draws rules until one of them makes a fair reef, which usually takes a few tries.
-fn draw(voyage: Int, leg: Leg, tries: Int) -> ClearReef {
-  claim result.month() == month_for(voyage, leg)
-  claim if leg == :home { result.secret_rule().opening == Month.october.first_day }
-
-  var rng = random.stream(voyage, Int(leg))
-  spare = spare_for(voyage, leg)
-  for _ in 0..tries {
-    rule = if leg == :home { home_rule(edit rng) } else { strange_rule(spare.month(), edit rng) }
-    if Reef.of(rule) is some(found) and not found.evidence().has_false_column() { return found }
-  }
-
-  spare
-}
-
-// This decides a leg's moon.
-fn spare_for(voyage: Int, leg: Leg) -> ClearReef {
-  if leg == :home { home_spare } else { shuffled_spares(voyage)[Int(leg)] }
-}
-
-// The legs share one shuffle, so that no two of them have the same moon.
-fn shuffled_spares(voyage: Int) -> List<ClearReef> {
-  claim result.size == Leg.all.size and have_moons_of_their_own(result)
-  claim never panics
-  claim terminates
-
-  var rng = random.new(voyage)
-  rng.sample(strange_spares, Leg.all.size)
-}
-
-spec fn month_for(voyage: Int, leg: Leg) -> Int {
-  if leg == :home { home_month } else { shuffled_spares(voyage)[Int(leg)].month() }
-}
-
-spec fn have_moons_of_their_own(reefs: [ClearReef]) -> Bool {
-  every i, a in reefs {
-    a.month() != home_month and every j, b in reefs { i == j or a.month() != b.month() }
-  }
-}
-
-// Like the real palolo, these rise at the last quarter of our own moon, in October.
-fn home_rule(edit rng: Rng) -> Rule {
-  claim result.moon.month == home_month and result.opening == Month.october.first_day
-
-  Rule { moon: random_moon(home_month, edit rng), age: 22, opening: Month.october.first_day }
+// A leg is one of a voyage's four reefs, and has a name on each sea. `hue` is that of its glaze, and
+// `seconds` is the time allowed for parking a canoe.
+pub table Leg | calm_title: Str | open_title: Str | hue: Int | seconds: Int {
+  home        | "Home Lagoon" | "Bare Passage" | 218      | 20
+  second      | "Plum Shoals" | "Squall Reach" | 268      | 15
+  third       | "Kettle Bank" | "Jellyfish Sound" | 196      | 12
+  last        | "Far Indigo"  | "Grey Atoll" | 242      | 10
 }
 
 pub fn strange_rule(month: LunarMonth, edit rng: Rng) -> Rule {
@@ -116,7 +25,7 @@ pub fn strange_rule(month: LunarMonth, edit rng: Rng) -> Rule {
   }
 }
 
-fn random_moon(month: LunarMonth, edit rng: Rng) -> Moon {
+pub fn random_moon(month: LunarMonth, edit rng: Rng) -> Moon {
   Moon { month, head_start: rng.below(month) }
 }
 
@@ -134,13 +43,4 @@ fn closest_pair(reef: Reef, width: Fold) -> Int {
   offsets = reef.marks().map(night => offset_of(night, width)).sorted()
   gaps = List.filled_by(offsets.size - 1, i => offsets[i + 1] - offsets[i])
   gaps.min() else panic("there are at least three marks")
-}
-
-pub proof fn each_leg_has_its_own_moon(voyage: Int, a: Leg, b: Leg) {
-  require a != b
-
-  // The shuffle could only fail to return by running out of memory.
-  claim if shuffled_spares(voyage) returns _ {
-    invent(voyage, a).month() != invent(voyage, b).month()
-  }
 }

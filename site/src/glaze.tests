@@ -1,4 +1,4 @@
-import ./atlas
+import ./calm_sea
 import ./fold
 import ./helpers { point }
 import ./nights { night_of, nights_during }
@@ -28,7 +28,7 @@ fn painted_tiles(painting: Painting) -> List<Mark> {
 
 test "at each tenth of a night's width, every night is painted in its place, with its own glaze and moon" {
   set_time_limit(120s)
-  round = Round(atlas.invent(7, :third))
+  round = Round(calm_sea.invent(7, :third))
   all = batches(round)
   widest = Layout { fold: fold.widest, width: 904.0, height: 520.0 }
   glazes = painted_tiles(paint(all, widest, 200, 0.0, 0.0)).map(tile => tile.look)

@@ -8,13 +8,6 @@ import ./reef { Reef }
 import ./rule { Rule }
 import ./fold
 
-pub table title(leg: Leg) -> Str {
-  :home   => "Bare Passage"
-  :second => "Squall Reach"
-  :third  => "Jellyfish Sound"
-  :last   => "Grey Atoll"
-}
-
 // Under each of these, three risings are often enough, whichever is hidden. None is a moon of the
 // calm sea. A link picks its moons by their places here, so adding or moving one changes old links.
 const months: List<LunarMonth> = [26_430, 27_330, 28_530, 30_970, 31_570, 32_730, 33_630, 34_530]
@@ -23,7 +16,7 @@ const tries = 1000
 
 // Each leg has a spare reef, in case no draw is fair. Its moon is its own, so that no other leg can
 // have it. They're made as the page is built, so a bad one can't reach a player.
-const spares: List<ClearReef> = [
+const spares: List<OpenReef> = [
   spare_reef(:home, 27_770), spare_reef(:second, 29_870), spare_reef(:third, 32_370),
   spare_reef(:last, 34_470),
 ]
@@ -31,7 +24,7 @@ const spares: List<ClearReef> = [
 // Nothing here announces the true column, so even a rough one at another width would mislead.
 const rough_column = slivers * 3 / 2
 
-type ClearReef = Reef where not it.evidence().has_false_column(gap: rough_column)
+type OpenReef = Reef where not it.evidence().has_false_column(gap: rough_column)
 
 // The calm sea has the earlier streams of a voyage's number, for its reefs and for Rufus.
 const first_stream = 2 * Leg.all.size
@@ -40,7 +33,7 @@ fn has_storms(leg: Leg) -> Bool { leg is :second | :last }
 
 fn has_jellyfish(leg: Leg) -> Bool { leg is :third | :last }
 
-fn spare_reef(leg: Leg, month: LunarMonth) -> ClearReef {
+fn spare_reef(leg: Leg, month: LunarMonth) -> OpenReef {
   draw(0, leg, month) else panic("a spare reef's moon has to have a fair rule")
 }
 

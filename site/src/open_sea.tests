@@ -1,6 +1,7 @@
 import codec
 import sha256
 import ./calendar { first_blank, night_count, year_of }
+import ./calm_sea
 import ./fold { Fold }
 
 // Where the edge rests, at each press of "Shorter rows" from the widest fold.
@@ -87,7 +88,7 @@ test "the spare reefs are fair too" {
 
 test "a voyage's eight reefs, on the two seas, all have different moons" (voyage: Int) {
   set_time_limit(120s)
-  reefs = Leg.all.flat_map(leg => [invent(voyage, leg), atlas.invent(voyage, leg)])
+  reefs = Leg.all.flat_map(leg => [invent(voyage, leg), calm_sea.invent(voyage, leg)])
   expect Set.of(reefs.map(found => found.month())).size == 8
 }
 

@@ -1,5 +1,6 @@
 import ./atlas { Leg }
 import ./calendar { date, day_name, night_count }
+import ./calm_sea
 import ./evidence { Span }
 import ./hazards { Storm }
 import ./moon { Moon }
@@ -43,7 +44,7 @@ pub fn storms_over(rule: Rule, years: [Int]) -> List<Storm> {
 }
 
 fn stormy(leg: Leg, years: [Int]) -> Reef? {
-  rule = atlas.invent(7, leg).rule
+  rule = calm_sea.invent(7, leg).rule
   Reef.of(rule, hazards: Hazards { storms: storms_over(rule, years) })
 }
 
@@ -67,7 +68,7 @@ test "storms have to hide one rising, and no more" {
 
 fn with_jellyfish(month: LunarMonth, opening: Int, storms: List<Storm> = []) -> Reef? {
   jellyfish = Rule { moon: Moon { month, head_start: 0 }, age: 10, opening }
-  Reef.of(atlas.invent(7, :second).rule, hazards: Hazards { storms, jellyfish })
+  Reef.of(calm_sea.invent(7, :second).rule, hazards: Hazards { storms, jellyfish })
 }
 
 test "jellyfish need a season of their own, clear nights, and a wrong width that the edge rests at" {
@@ -76,7 +77,7 @@ test "jellyfish need a season of their own, clear nights, and a wrong width that
   expect with_jellyfish(33_500, 290) is none
   expect with_jellyfish(27_270, 100) is none and with_jellyfish(33_550, 100) is none
 
-  storms = storms_over(atlas.invent(7, :second).rule, [3])
+  storms = storms_over(calm_sea.invent(7, :second).rule, [3])
   expect with_jellyfish(33_500, 100, storms: storms) is not none
   expect with_jellyfish(33_500, 0, storms: storms) is none
 }

@@ -1,15 +1,16 @@
 import ./atlas { Leg }
+import ./calm_sea
 import ./nights { night_of, nights_of }
 import ./open_sea
 
 fn racing(seconds: Int) -> Round {
-  var round = Round(atlas.invent(1, :home))
+  var round = Round(calm_sea.invent(1, :home))
   round.launch(seconds)
   round
 }
 
 test "a canoe can be parked only while the clock runs" {
-  var round = Round(atlas.invent(1, :home))
+  var round = Round(calm_sea.invent(1, :home))
   round.park(:mango, night_of("10 February"))
   expect round.canoes.at(:mango) is none
   round.launch(2)

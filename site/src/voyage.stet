@@ -5,6 +5,7 @@ import ./atlas { Leg }
 import ./calendar { NextYearNight, Night }
 import ./fold { Fold }
 import ./calm_rufus { Hunch }
+import ./calm_sea
 import ./open_sea
 import ./open_rufus { Way }
 import ./reef { Reef }
@@ -116,7 +117,7 @@ pub fn Voyage.new(number: Int, rival: Rival, sea: Sea = :calm) -> Voyage {
 }
 
 fn reef_for(number: Int, sea: Sea, leg: Leg) -> Reef {
-  if sea == :calm { atlas.invent(number, leg) } else { open_sea.invent(number, leg) }
+  if sea == :calm { calm_sea.invent(number, leg) } else { open_sea.invent(number, leg) }
 }
 
 spec fn Voyage.is_on_its_own_reefs(self) -> Bool {
@@ -295,7 +296,7 @@ table paddler_name(rival: Rival, side: Side) -> Str {
 }
 
 pub fn Voyage.title(self, leg: Leg) -> Text {
-  if @sea == :calm { leg.title } else { open_sea.title(leg) }
+  if @sea == :calm { leg.calm_title } else { leg.open_title }
 }
 
 // The home reef is for learning on, so there the neighbor never catches on.

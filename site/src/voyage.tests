@@ -86,7 +86,7 @@ test "the calm sea has its line at every reef, and none to lower" {
 
 // An open-sea voyage whose first reef has the rule of one of voyage 7's calm ones.
 fn open_like(leg: Leg, storms: List<Storm> = []) -> Voyage {
-  rule = atlas.invent(7, leg).secret_rule()
+  rule = calm_sea.invent(7, leg).secret_rule()
   reef = Reef.of(rule, hazards: Hazards { storms }) else panic("this reef is fair")
   Voyage { number: 7, rival: :neighbor, sea: :open, round: Round(reef, has_line: false) }
 }

@@ -1,5 +1,6 @@
 import codec
 import sha256
+import ./atlas { opening_fold }
 import ./calendar { date, month_of }
 
 test "at home, the palolo always rise in October" (voyage: Int) {
