@@ -8,6 +8,9 @@ limits site
   only site/src/round, site/src/voyage may use site/src/reef.Reef.secret_rule
   only site/src/round, site/src/voyage may use site/src/reef.Reef.next_rising
 
+  // Nor can it ask for the random numbers that a reef or Rufus's move is drawn from.
+  only site/src/calm_sea, site/src/open_sea, site/src/voyage may use site/src/streams.start
+
   // Nor can it ask what a storm hides, or which marks are glows. It hears of those from a round.
   only site/src/round may use site/src/reef.Reef.past_risings
   only site/src/round, site/src/open_sea may use site/src/reef.Reef.hazards

@@ -6,6 +6,7 @@ import ./fold
 import ./moon { LunarMonth, Moon }
 import ./reef { Reef }
 import ./rule { Opening, Rule }
+import ./streams
 
 // The plumb line marks the true column here, so only an exact one at another width would mislead.
 type CalmReef = Reef where not it.evidence().has_false_column()
@@ -58,7 +59,7 @@ fn draw(voyage: Int, leg: Leg, tries: Int) -> CalmReef {
   claim result.month() == month_for(voyage, leg)
   claim if leg == :home { result.secret_rule().opening == Month.october.first_day }
 
-  var rng = random.stream(voyage, Int(leg))
+  var rng = streams.start(voyage, :calm_reef(leg))
   spare = spare_for(voyage, leg)
   for _ in 0..tries {
     rule = if leg == :home { home_rule(edit rng) } else { strange_rule(spare.month(), edit rng) }
@@ -79,7 +80,7 @@ fn shuffled_spares(voyage: Int) -> List<CalmReef> {
   claim never panics
   claim terminates
 
-  var rng = random.new(voyage)
+  var rng = streams.start(voyage, :calm_moons)
   rng.sample(strange_spares, Leg.all.size)
 }
 

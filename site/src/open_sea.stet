@@ -2,11 +2,12 @@
 import random { Rng }
 import ./atlas { Leg }
 import ./calendar { Night, day_of, past_years, slivers, year_length }
+import ./fold
 import ./hazards { Hazards, Storm }
 import ./moon { LunarMonth }
 import ./reef { Reef }
 import ./rule { Rule }
-import ./fold
+import ./streams
 
 // Under each of these, three risings are often enough, whichever is hidden. None is a moon of the
 // calm sea. A link picks its moons by their places here, so adding or moving one changes old links.
@@ -25,9 +26,6 @@ const spares: List<OpenReef> = [
 const rough_column = slivers * 3 / 2
 
 type OpenReef = Reef where not it.evidence().has_false_column(gap: rough_column)
-
-// The calm sea has the earlier streams of a voyage's number, for its reefs and for Rufus.
-const first_stream = 2 * Leg.all.size
 
 fn has_storms(leg: Leg) -> Bool { leg is :second | :last }
 
@@ -67,7 +65,7 @@ spec fn suits(reef: Reef, leg: Leg) -> Bool {
 fn draw(voyage: Int, leg: Leg, month: LunarMonth) -> Reef? {
   claim if result is some(reef) { reef.month() == month and suits(reef, leg) }
 
-  var rng = random.stream(voyage, first_stream + Int(leg))
+  var rng = streams.start(voyage, :open_reef(leg))
   for _ in 0..tries {
     rule = atlas.strange_rule(month, edit rng)
     hazards = Hazards {
@@ -124,7 +122,7 @@ fn shuffled_months(voyage: Int) -> List<LunarMonth> {
   claim never panics
   claim terminates
 
-  var rng = random.stream(voyage, first_stream + Leg.all.size)
+  var rng = streams.start(voyage, :open_moons)
   rng.sample(months, Leg.all.size)
 }
 

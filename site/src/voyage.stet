@@ -1,6 +1,5 @@
 // A whole match: a round on each of four reefs, against the neighbor or a friend.
 import json { Json }
-import random
 import ./atlas { Leg }
 import ./calendar { NextYearNight, Night }
 import ./fold { Fold }
@@ -12,6 +11,7 @@ import ./reef { Reef }
 import ./round { Play, Round, Stage }
 import ./rule { Rule }
 import ./scoring { Canoes, Side }
+import ./streams
 
 pub type Rival = neighbor | friend
 pub type Sea = calm | open
@@ -556,8 +556,7 @@ fn Voyage.neighbors_choice(self) -> NextYearNight {
     return open_rufus.choose(@round.reef.evidence(), @way(), @round.canoes.at(:mango))
   }
 
-  // The first streams of the voyage's number invent its reefs.
-  var rng = random.stream(@number, Leg.all.size + Int(@leg))
+  var rng = streams.start(@number, :calm_rufus(@leg))
   calm_rufus.choose(
     @round.reef.next_rising(),
     @hunch(),
