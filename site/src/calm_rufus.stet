@@ -16,9 +16,6 @@ pub table hunch_after(seconds: Int) -> Hunch {
   else    => :sure
 }
 
-// He takes this long to paddle out, which is a quick rival's chance to get the best tile.
-pub const paddling_seconds = 4
-
 pub fn choose(
   rising: NextYearNight,
   hunch: Hunch,

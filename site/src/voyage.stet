@@ -1,18 +1,16 @@
-// A whole match: a round on each of four reefs, against the neighbor or a friend.
-part progress
+// A whole match: a round on each of four reefs, against Rufus the neighbor or a friend. This file
+// has its moves and scores, progress.stet has how it's saved, and rufus.stet has how he plays.
+part progress, rufus
 
 import ./atlas { Leg }
 import ./calendar { NextYearNight, Night }
-import ./fold { Fold }
-import ./calm_rufus { Hunch }
 import ./calm_sea
+import ./fold { Fold }
 import ./open_sea
-import ./open_rufus { Way }
 import ./reef { Reef }
-import ./round { Round, Stage }
+import ./round { Round }
 import ./rule { Rule }
 import ./scoring { Canoes, Side }
-import ./streams
 
 pub type Rival = neighbor | friend
 pub type Sea = calm | open
@@ -47,7 +45,7 @@ pub type Voyage {
   claim if @rival == :neighbor {
     (@round.canoes.at(:taro) is none) == match @round.stage {
       :studying => true
-      :racing(seconds_left) => @leg.seconds - seconds_left < calm_rufus.paddling_seconds
+      :racing(seconds_left) => @leg.seconds - seconds_left < paddling_seconds
       :sweeping | :landed => false
     }
   }
@@ -103,9 +101,6 @@ pub type Voyage {
     @hauls() == old @hauls() and every side: Side { @total(side) == (old self).total(side) }
   }
 
-// On every reef there's still time to answer Rufus's move.
-claim every leg: Leg { leg.seconds >= calm_rufus.paddling_seconds + 5 }
-
 pub fn Voyage.new(number: Int, rival: Rival, sea: Sea = :calm) -> Voyage {
   claim never panics
   claim result.number == number and result.rival == rival and result.sea == sea
@@ -132,14 +127,6 @@ fn round_for(number: Int, sea: Sea, leg: Leg) -> Round {
   Round(reef_for(number, sea, leg), has_line: sea == :calm)
 }
 
-fn is_rufus_due(leg: Leg, stage: Stage) -> Bool {
-  match stage {
-    :studying => false
-    :racing(seconds_left) => seconds_left <= leg.seconds - calm_rufus.paddling_seconds
-    :sweeping | :landed => true
-  }
-}
-
 fn haul_at(leg: Leg, reef: Reef, canoes: Canoes) -> Haul {
   Haul { leg, rule: reef.secret_rule(), rising: reef.next_rising(), canoes }
 }
@@ -155,25 +142,6 @@ table paddler_name(rival: Rival, side: Side) -> Str {
 
 pub fn Voyage.title(self, leg: Leg) -> Text {
   if @sea == :calm { leg.calm_title } else { leg.open_title }
-}
-
-// The home reef is for learning on, so there the neighbor never catches on.
-pub fn Voyage.hunch(self) -> Hunch {
-  if @leg == :home { :lost } else { calm_rufus.hunch_after(@seconds_studied) }
-}
-
-// On the open sea he has no hunches. He reads the wall, on the first reef too.
-pub fn Voyage.way(self) -> Way {
-  claim result
-    == if @line_lowered_at == some(@leg) or @seconds_studied >= 40 {
-      Way.plumbing
-    } else if @seconds_studied >= 15 {
-      Way.halving
-    } else {
-      Way.copying
-    }
-
-  open_rufus.way_after(@seconds_studied, @line_lowered_at == @leg)
 }
 
 // This reef's haul, once it has been landed.
@@ -369,70 +337,18 @@ pub fn Voyage.pass_second(edit self) {
   claim @seconds_studied
     == old @seconds_studied + (if old @round.stage == :studying { 1 } else { 0 })
 
-  // On the open sea he parks where the seen risings lead him, or a night later if that's taken.
-  // Following the line leads him to the very night, and copying never comes within one.
-  claim if @sea == :open and @round.canoes != old @round.canoes {
-    wanted = open_rufus.favorite(@round.reef.evidence(), @way())
-    berth = if @round.canoes.at(:mango) == some(wanted) { wanted + 1 } else { wanted }
-    @round.canoes.at(:taro) == some(berth)
-      and (@way() != :plumbing or wanted == @round.reef.next_rising())
-      and (@way() != :copying or (wanted - @round.reef.next_rising()).abs() >= 2)
-  }
-
-  // On the calm sea he misses by as much as his hunch says, so a bluff doesn't give the night away.
-  claim if @sea == :calm and @round.canoes != old @round.canoes {
-    @round.canoes.at(:taro) is some(berth)
-      and @hunch().least_miss <= (berth - @round.reef.next_rising()).abs() <= @hunch().most_miss + 1
-  }
-
-  // Whatever the hunches' table says, he leaves the very night free unless he's sure, and anyone
-  // within a week beats him at home, or when he's bluffing.
-  claim if @sea == :calm
-      and @round.canoes != old @round.canoes
-      and @round.canoes.at(:taro) is some(berth) {
-    miss = (berth - @round.reef.next_rising()).abs()
-    (miss > 0 or @hunch() == :sure) and if @leg == :home or @hunch() == :lost { miss > 7 }
-  }
+  // When Rufus parks, it's where his sea's rules say.
+  claim if @sea == :open and @round.canoes != old @round.canoes { @has_rufus_read_the_wall() }
+  claim if @sea == :calm and @round.canoes != old @round.canoes { @has_rufus_followed_his_hunch() }
+  claim if @sea == :calm and @round.canoes != old @round.canoes { @has_rufus_left_a_chance() }
 
   if @round.stage == :studying { @study() }
-
-  // Rufus arrives as the last of his paddling seconds runs out.
-  arrival = @leg.seconds - calm_rufus.paddling_seconds + 1
-  if @rival == :neighbor and @round.stage == :racing(arrival) {
-    @round.park(:taro, @neighbors_choice())
-  }
-
+  if @rufus_move() is some(night) { @round.park(:taro, night) }
   @round.count_down()
 }
 
 // This count would take billions of years to overflow.
 fn Voyage.study(edit self) { @seconds_studied += 1 }
-
-fn Voyage.neighbors_choice(self) -> NextYearNight {
-  if @sea == :open {
-    proof reading_a_fair_reef(@round.reef, @way())
-    return open_rufus.choose(@round.reef.evidence(), @way(), @round.canoes.at(:mango))
-  }
-
-  var rng = streams.start(@number, :calm_rufus(@leg))
-  calm_rufus.choose(
-    @round.reef.next_rising(),
-    @hunch(),
-    u16.wrap(rng.next()),
-    @round.canoes.at(:mango),
-  )
-}
-
-// On a fair reef, there's always a next night for him to take.
-proof fn reading_a_fair_reef(fair: Reef, way: Way) {
-  spec wanted = open_rufus.favorite(fair.evidence(), way)
-  claim wanted < calendar.last_night
-  claim if way == :plumbing { wanted == fair.next_rising() }
-  claim if way == :copying { (wanted - fair.next_rising()).abs() >= 2 }
-
-  reef.the_past_points_to_one_night(fair, wanted)
-  reef.the_past_points_to_one_night(fair, fair.next_rising())
-}
 
 // Does nothing until the catch is landed, or on the last reef.
 pub fn Voyage.sail_on(edit self) {
