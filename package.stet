@@ -31,7 +31,9 @@ limits site
 
   // Nor can it peek by resuming from progress that it has made up.
   only site/src/voyage may use site/src/round.Round.resume
-  only site/src/game may use site/src/voyage.arrive
-  only site/src/game may use site/src/voyage.rejoin
+  only site/src/keeping may use site/src/voyage.arrive
+  only site/src/keeping may use site/src/voyage.rejoin
+  only site/src/game may use site/src/keeping.opening_voyage
+  only site/src/keeping may use site/src/game.take_up
 
 ui site/

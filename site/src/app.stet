@@ -9,7 +9,6 @@ import ./scoreboard { Scoreboard }
 import ./sound
 import ./speaker { Speaker, WebAudio }
 import ./toolbar { Toolbar }
-import ./visits
 import ./voyage { Voyage }
 import ./wall { Wall }
 

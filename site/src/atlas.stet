@@ -6,13 +6,13 @@ import ./moon { LunarMonth, Moon }
 import ./reef { Reef }
 import ./rule { Rule }
 
-// A leg is one of a voyage's four reefs, and has a name on each sea. `hue` is that of its glaze, and
-// `seconds` is the time allowed for parking a canoe.
-pub table Leg | calm_title: Str | open_title: Str | hue: Int | seconds: Int {
-  home        | "Home Lagoon" | "Bare Passage" | 218      | 20
-  second      | "Plum Shoals" | "Squall Reach" | 268      | 15
-  third       | "Kettle Bank" | "Jellyfish Sound" | 196      | 12
-  last        | "Far Indigo"  | "Grey Atoll" | 242      | 10
+// A leg is one of a voyage's four reefs, and has a name on each sea. `hue` is that of its glaze,
+// and `seconds` is the time allowed for parking a canoe.
+pub table Leg | calm_title: Str | open_title: Str   | hue: Int | seconds: Int {
+  home        | "Home Lagoon"   | "Bare Passage"    | 218      | 20
+  second      | "Plum Shoals"   | "Squall Reach"    | 268      | 15
+  third       | "Kettle Bank"   | "Jellyfish Sound" | 196      | 12
+  last        | "Far Indigo"    | "Grey Atoll"      | 242      | 10
 }
 
 pub fn strange_rule(month: LunarMonth, edit rng: Rng) -> Rule {

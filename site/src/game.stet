@@ -1,11 +1,10 @@
 // The voyage that's being played, and the clocks that drive it.
-import router
 import ./calendar { NextYearNight, Night }
 import ./keeping
 import ./scoring { Side }
 import ./voyage { Rival, Sea, Voyage }
 
-pub var current = voyage.arrive(linked_number(), linked_sea(), keeping.recall(), random_number())
+pub var current = keeping.opening_voyage()
 
 // The clock stops while a dialog covers the wall, or the tab is hidden.
 var is_paused = false
@@ -22,19 +21,7 @@ pub live is_racing = @stage is :racing(_)
 // Lowering the plumb line counts, or changing rivals would give it back for the same reefs.
 pub live has_begun = @leg != :home or @stage != :studying or @current.line_lowered_at is not none
 
-pub live link: Href = if @sea == :open {
-  "?voyage={@current.number}&sea=open"
-} else {
-  "?voyage={@current.number}"
-}
-
-fn linked_number() -> Int? { (try router.query("voyage")).to_int() }
-
-fn linked_sea() -> Sea {
-  if router.query("sea") == "open" { :open } else { :calm }
-}
-
-fn random_number() -> Int { Random.below(1_000_000) }
+pub fn random_number() -> Int { Random.below(1_000_000) }
 
 pub fn examine(night: Night) { @current.examine(night) }
 
@@ -70,32 +57,18 @@ pub fn start_over(rival: Rival, next_sea: Sea) {
   @current = next
 }
 
+// Carries on with the voyage as another of the tab's pages left it.
+pub fn take_up(latest: Voyage) { @current = latest }
+
 pub fn set_paused(should_pause: Bool) { @is_paused = should_pause }
 
 pub fn is_clock_stopped() -> Bool { @is_paused or @is_hidden }
 
-task name_the_voyage {
-  // Back can change the address without loading the page, if a fragment was added to it.
-  restart on @link, router.url
-
-  router.replace(@link)
-}
-
-task keep_the_voyage {
-  // Back can bring this page out of the browser's memory, after the tab has kept another voyage.
-  run while not @is_hidden
-  restart on @current.progress()
-
-  keeping.keep(@current.progress())
-}
-
-task watch_the_tab {
+// With `tab.visible` in its place, the clock stays stopped when Back brings the page out of memory.
+task notice_hiding {
   loop {
     @is_hidden = not Window.is_visible()
     await Window.wait_for(["visibilitychange", "pageshow"])
-
-    // While this page was in the browser's memory, another may have played its voyage further.
-    if Window.is_visible() { @current = voyage.rejoin(@current, keeping.recall()) }
   }
 }
 

@@ -1,6 +1,6 @@
 import random
 import test_tabs { BrowserTab, css, role, wait }
-import ./helpers { dates, help_link, open_link, open_voyage, reef_name }
+import ./helpers { open_voyage }
 
 with test_tabs
 
@@ -48,39 +48,4 @@ test "however a race is paused, the clock has counted just the time that was pla
 
   wait(20_050ms - played)
   expect tab.is_visible("Time sweeps forward…")
-}
-
-test "with no link, the address gains the voyage, follows its sea, and adds no step to Back" {
-  set_time_limit(120s)
-  tab = open_voyage(8)
-  tab.visit("/")
-  shared = help_link(tab)
-  risings = dates(tab)
-  expect tab.address() == "/{shared}" and shared != "?voyage=8" and risings.size == 4
-  tab.reload()
-  expect tab.address() == "/{shared}" and dates(tab) == risings
-  tab.click("Sail the open sea")
-  expect tab.address() == "/{shared}&sea=open"
-  tab.reload()
-  expect reef_name(tab) == "Bare Passage Reef 1 of 4"
-  tab.back()
-  expect tab.address() == "/?voyage=8"
-}
-
-test "an odd link gives way to the help's" {
-  set_time_limit(120s)
-  tab = open_link(each("/?voyage=worms", "/?sea=open", "/?voyage=007&sea=Open"))
-  expect tab.address() == "/{help_link(tab)}"
-}
-
-test "the address follows a voyage that's started over, but not one that's played on" {
-  set_time_limit(120s)
-  tab = open_voyage()
-  tab.click("Launch the canoes")
-  tab.click("Play a friend")
-  tab.click("Keep playing")
-  expect tab.address() == "/?voyage=7"
-  tab.click("Play a friend")
-  tab.click("Start over")
-  expect tab.address() == "/{help_link(tab)}" and tab.address() != "/?voyage=7"
 }

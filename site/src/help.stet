@@ -2,6 +2,7 @@
 import widgets/dialog
 import widgets/shortcuts { KeyCaps }
 import ./game
+import ./keeping
 import ./keys { anchor_key }
 
 pub view Help(on.close) {
@@ -68,9 +69,9 @@ pub view Help(on.close) {
     <p>
       "To give someone else these same reefs, send them the link to "
       if game.sea == :open {
-        <a href={game.link} target="_blank">"voyage {@number} on the open sea"</a>
+        <a href={keeping.link} target="_blank">"voyage {@number} on the open sea"</a>
       } else {
-        <a href={game.link} target="_blank">"voyage {@number}"</a>
+        <a href={keeping.link} target="_blank">"voyage {@number}"</a>
       }
       "."
     </p>

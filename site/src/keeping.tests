@@ -1,8 +1,9 @@
 import random
 import test_tabs { BrowserTab, css, role, wait }
 import ./helpers {
-  Setup, berths, click_night, dates, help_link, open_the_open_sea, open_voyage, open_with,
-  point_at_night, race_a_friend, race_to, reef_name, skip_reef, totals, wait_for_catch, wall_width,
+  Setup, berths, click_night, dates, help_link, open_link, open_the_open_sea, open_voyage,
+  open_with, point_at_night, race_a_friend, race_to, reef_name, skip_reef, totals, wait_for_catch,
+  wall_width,
 }
 
 with test_tabs
@@ -340,6 +341,41 @@ test "a page that Back brings out of the browser's memory keeps its voyage again
   tab.show()
   tab.reload()
   expect paddlers(tab) == ["Mango", "Taro"] and tab.count(role(:timer)) == 1
+}
+
+test "with no link, the address gains the voyage, follows its sea, and adds no step to Back" {
+  set_time_limit(120s)
+  tab = open_voyage(8)
+  tab.visit("/")
+  shared = help_link(tab)
+  risings = dates(tab)
+  expect tab.address() == "/{shared}" and shared != "?voyage=8" and risings.size == 4
+  tab.reload()
+  expect tab.address() == "/{shared}" and dates(tab) == risings
+  tab.click("Sail the open sea")
+  expect tab.address() == "/{shared}&sea=open"
+  tab.reload()
+  expect reef_name(tab) == "Bare Passage Reef 1 of 4"
+  tab.back()
+  expect tab.address() == "/?voyage=8"
+}
+
+test "an odd link gives way to the help's" {
+  set_time_limit(120s)
+  tab = open_link(each("/?voyage=worms", "/?sea=open", "/?voyage=007&sea=Open"))
+  expect tab.address() == "/{help_link(tab)}"
+}
+
+test "the address follows a voyage that's started over, but not one that's played on" {
+  set_time_limit(120s)
+  tab = open_voyage()
+  tab.click("Launch the canoes")
+  tab.click("Play a friend")
+  tab.click("Keep playing")
+  expect tab.address() == "/?voyage=7"
+  tab.click("Play a friend")
+  tab.click("Start over")
+  expect tab.address() == "/{help_link(tab)}" and tab.address() != "/?voyage=7"
 }
 
 // Only Chromium holds earlier pages in memory, and a test moves there once it measures something.
