@@ -2,7 +2,6 @@ import ./atlas { Leg }
 import ./coach { Coach }
 import ./edge { FoldButtons }
 import ./game
-import ./keys
 import ./lagoon { Lagoon }
 import ./logbook { Logbook }
 import ./scoreboard { Scoreboard }
@@ -27,7 +26,6 @@ view Page() {
     on.pointerdown={sound.wake()}
     on.pointerup={sound.wake()}
     on.keyup={sound.wake()}
-    on.keydown={keys.press(event)}
   >
     <header class="lagoon">
       <Lagoon/>

@@ -155,7 +155,7 @@ view Racing() {
 view AnchorButton(side: Side) {
   live name = game.current.name(side)
 
-  // The button is about to be disabled, and then it would pass on none of the other friend's keys.
+  // The button is about to be disabled, which would leave nothing with the focus.
   fn drop() {
     game.drop_anchor(side)
     Window.focus("wall")

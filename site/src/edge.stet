@@ -5,22 +5,18 @@ import ./calendar { slivers }
 import ./fold
 import ./folding
 import ./game
-import ./keys
 
 live row_length = "{(F64(folding.chosen) / F64(slivers)).to_fixed(1)} nights a row"
 
 pub view Edge() {
   var has_been_grabbed = false
-  var is_held = false
   live step_pixels = folding.layout.x_of(fold.step) - folding.layout.x_of(0)
 
-  // The arrow keys also paddle a canoe. So the edge keeps them to itself while it has the focus,
-  // unless friends are racing, and hands the focus back after a drag in the middle of a race.
+  // Against Rufus, the edge takes left and right while it has the focus (keys.stet). So after a
+  // drag in a race it gives the focus up, and they go on paddling. Friends don't need this.
   <div
     class="edge"
     style.left="{folding.layout.right_edge()}px"
-    on.keydown.left={event.stop_propagation()}
-    on.keydown.right={event.stop_propagation()}
     on.lostpointercapture={if game.is_racing { Window.focus("wall") }}
   >
     <Divider
@@ -33,13 +29,9 @@ pub view Edge() {
       aria-valuetext={@row_length}
       on.grab={
         @has_been_grabbed = true
-        @is_held = true
         folding.grab()
       }
       on.move={folding.drag(value)}
-      on.release={@is_held = false}
-      // A divider that's held lets no key past it, so the racer's keys are passed on from here.
-      on.keydown={if @is_held { keys.press(event) }}
     />
     if game.stage is :racing(seconds_left) {
       <span class="clock" class.urgent={seconds_left <= 5} role="timer" aria-label="Seconds left">

@@ -76,6 +76,20 @@ test "Shift gives no meaning to Dvorak's punctuation, or to a Latin letter that 
   expect move_for(KeyEvent { key, code, shift: true }, :friend) is none
 }
 
+test "the edge gets left and right only against Rufus, and the browser's keys pass friends by" {
+  (right, back) = (KeyEvent { key: "ArrowRight" }, KeyEvent { key: "ArrowLeft", alt: true })
+  expect taker(right, :neighbor, true) == :focus
+  expect taker(right, :neighbor, false) == :racer(:paddle(:mango, :right))
+  for is_on_edge in [false, true] {
+    expect taker(right, :friend, is_on_edge) == :racer(:paddle(:taro, :right))
+    expect taker(back, :friend, is_on_edge) == :browser
+    expect taker(back, :neighbor, is_on_edge) == :focus
+    for rival in Rival.all {
+      expect taker(KeyEvent { key: "Tab" }, rival, is_on_edge) == :focus
+    }
+  }
+}
+
 test "nobody can paddle while a dialog has stopped the clock" {
   set_time_limit(120s)
   tab = race_a_friend()
@@ -212,13 +226,16 @@ test "against Rufus, an edge that has the focus takes just left and right, and o
   expect berths(tab)[0] == "8 October" and wall_width(tab) == "37.0"
 }
 
-test "against Rufus, a key paddles once when the button that has the focus has been disabled" {
+test "a key paddles once when the button that has the focus has been disabled, even after a reload" {
   set_time_limit(120s)
+  (is_friend, key) = each((false, "right"), (true, "d"))
   tab = open_voyage()
+  if is_friend { tab.click("Play a friend") }
   tab.click("Launch the canoes")
   click_night(tab, "29 August")
+  if each(false, true) { tab.reload() }
   for _ in 0..4 { tab.press_in("Longer rows", "enter") }
-  tab.press("right")
+  tab.press(key)
   expect berths(tab)[0] == "30 August" and tab.is_disabled("Longer rows")
 }
 
