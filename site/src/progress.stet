@@ -111,6 +111,10 @@ pub proof fn a_reload_changes_nothing(before: Voyage, spare: Int) {
   claim after.wall_fold() == before.wall_fold()
   claim after.round.evidence() == before.round.evidence()
   claim after == before or before.round.stage == :sweeping
+
+  // The save is taken up, and the earlier hauls are made again from the same reefs.
+  prove Voyage.resume(before.progress()) == some(after)
+  prove after.earlier_hauls == before.earlier_hauls
 }
 
 // The voyage that a page goes on with when the tab comes back to it. `held` is the one that it had.
